@@ -1,0 +1,21 @@
+# Notes
+
+## Open questions
+1. **Does a window's edge cut a sleep short?** Here it does: a window holds only the part of a rest
+   that lies inside it. That is the strict reading of "every sliding window". So six hours on and
+   six off is 1h short of "10h in two pieces", because a day that starts in the middle of a rest
+   holds 3h, 6h and 3h. A ship that accepts that pattern has to allow three pieces.
+2. **What does "the number of pieces allowed" limit?** Here, the day's required rest has to be found
+   in that many pieces, and more rest on top of it does no harm. Counting every piece would fail
+   four hours on and eight off, and would punish someone for an extra nap.
+3. **Can someone take a job during their own watch?** Here they can't, since they're busy.
+4. **Does a drill count as work?** Here it does, and it breaks a rest like any other duty.
+
+## Rules that must always hold
+1. A shortfall is found whatever minute its window starts at, even if each calendar day looks fine.
+2. Time on a watch, at extra work or at a drill never counts as rest. Nor does a nap below the
+   minimum length. All other time does.
+3. The window that's reported is the person's worst, and its shortfall is exact to the minute.
+4. Nobody is offered a job that would make their planned watches break the rules, before the job
+   or after it, or that overlaps a duty of theirs.
+5. Whoever can take a job is listed, and each of the others gets the first minute when they could.
