@@ -1,0 +1,22 @@
+// Minutes on the ship's clock, and stretches of them.
+
+pub const minutes_per_hour = 60
+pub const minutes_per_day = 24 * minutes_per_hour
+pub const minutes_per_week = 7 * minutes_per_day
+
+// About two million years, so that a window around any calendar date is far from either end.
+const horizon = 1 << 40
+
+// A count of minutes from the start of 1970.
+pub type Minute = Int where -horizon <= it <= horizon
+
+// The minutes from `start` up to, but not including, `end`.
+pub data Span { start: Minute, end: Minute } where start < end
+
+pub const all_time = Span { start: -horizon, end: horizon }
+
+pub fn Span.length(self) -> Int { @end - @start }
+
+pub fn Span.overlaps(self, other: Span) -> Bool { @start < other.end and other.start < @end }
+
+pub fn Span.contains(self, other: Span) -> Bool { @start <= other.start and other.end <= @end }
