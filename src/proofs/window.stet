@@ -1,0 +1,44 @@
+part of window
+
+// Rests that lie outside a window make no difference to it.
+proof fn outside_is_ignored(rests: [Span], first: Int, stop: Int, demand: Demand, start: Int) {
+  require 0 <= first <= stop <= rests.size
+  require every at in 0..first { rests[at].end <= start }
+  require every at in stop..rests.size { rests[at].start >= start + demand.window }
+  claim counted(rests, demand, start) == counted(rests[first..stop], demand, start)
+
+  if demand.pieces is some(pieces) {
+    later_are_ignored(rests, stop, pieces, start, start + demand.window)
+    earlier_are_ignored(rests[..stop], first, pieces, start, start + demand.window)
+  }
+}
+
+proof fn later_are_ignored(rests: [Span], stop: Int, pieces: Int, from: Int, to: Int) {
+  require 0 <= stop <= rests.size, every at in stop..rests.size { rests[at].start >= to }
+  claim best_choice(rests, pieces, from, to) == best_choice(rests[..stop], pieces, from, to)
+
+  if stop < rests.size {
+    later_are_ignored(rests[..rests.size - 1], stop, pieces, from, to)
+    more_pieces_hold_more(rests[..rests.size - 1], pieces, from, to)
+  }
+}
+
+proof fn earlier_are_ignored(rests: [Span], first: Int, pieces: Int, from: Int, to: Int) {
+  require 0 <= first <= rests.size, every at in 0..first { rests[at].end <= from }
+  claim best_choice(rests, pieces, from, to) == best_choice(rests[first..], pieces, from, to)
+
+  if rests.size > 0 {
+    last = rests.size - 1
+    earlier_are_ignored(rests[..last], min(first, last), pieces, from, to)
+    earlier_are_ignored(rests[..last], min(first, last), pieces - 1, from, to)
+  }
+}
+
+proof fn more_pieces_hold_more(rests: [Span], pieces: Int, from: Int, to: Int) {
+  claim best_choice(rests, pieces - 1, from, to) <= best_choice(rests, pieces, from, to)
+}
+
+proof fn enough_pieces(rests: [Span], pieces: Int, from: Int, to: Int) {
+  require pieces >= rests.size
+  claim best_choice(rests, pieces, from, to) == total_rest(rests, from, to)
+}

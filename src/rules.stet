@@ -1,0 +1,29 @@
+// The ship's rules, and what each asks of a window. Every length is in minutes.
+import ./span { minutes_per_day, minutes_per_week }
+
+pub type DayMinutes = Int where 0 <= it <= minutes_per_day
+pub type WeekMinutes = Int where 0 <= it <= minutes_per_week
+pub type Pieces = Int where it >= 1
+
+pub data Rules {
+  daily_rest: DayMinutes,    // The least rest in any day.
+  weekly_rest: WeekMinutes,  // The least rest in any week.
+  longest_rest: DayMinutes,  // Any day has to hold an unbroken rest that's this long.
+  max_pieces: Pieces,        // The daily rest has to be found in this many pieces.
+}
+
+pub type Rule = daily_total | weekly_total | longest | pieces
+
+// Every rule has this shape: in any `window` minutes, the longest `pieces` rests add up to at least
+// `needed`. If `pieces` is none, they all count.
+pub data Demand { window: WeekMinutes, pieces: Pieces?, needed: WeekMinutes }
+  where 0 < window, needed <= window
+
+pub fn Rules.demand(self, rule: Rule) -> Demand {
+  match rule {
+    :daily_total => Demand { window: minutes_per_day, pieces: none, needed: @daily_rest }
+    :weekly_total => Demand { window: minutes_per_week, pieces: none, needed: @weekly_rest }
+    :longest => Demand { window: minutes_per_day, pieces: 1, needed: @longest_rest }
+    :pieces => Demand { window: minutes_per_day, pieces: @max_pieces, needed: @daily_rest }
+  }
+}

@@ -1,0 +1,80 @@
+// Measures the rest in one window.
+import ./rules { Demand, Pieces }
+import ./span { Minute, Span }
+import ./timeline { Timeline }
+
+part proofs/window
+
+// The minutes of `rest` that are in `from..to`.
+pub spec fn overlap(rest: Span, from: Int, to: Int) -> Int {
+  max(min(rest.end, to) - max(rest.start, from), 0)
+}
+
+pub spec fn total_rest(rests: [Span], from: Int, to: Int) -> Int {
+  rests.sum(rest => overlap(rest, from, to))
+}
+
+// The most that any choice of up to `pieces` rests adds up to. Each is either left out or taken.
+pub spec fn best_choice(rests: [Span], pieces: Int, from: Int, to: Int) -> Int {
+  claim result >= 0
+
+  if pieces <= 0 or rests.size == 0 { return 0 }
+  earlier = rests[..rests.size - 1]
+  max(
+    best_choice(earlier, pieces, from, to),
+    best_choice(earlier, pieces - 1, from, to) + overlap(rests[rests.size - 1], from, to),
+  )
+}
+
+// The rest that counts toward `demand` in the window that begins at `start`.
+pub spec fn counted(rests: [Span], demand: Demand, start: Int) -> Int {
+  match demand.pieces {
+    none => total_rest(rests, start, start + demand.window)
+    some(pieces) => best_choice(rests, pieces, start, start + demand.window)
+  }
+}
+
+// Returns the minutes of rest that count toward `demand` in the window that begins at `start`.
+pub fn rest_in(timeline: Timeline, demand: Demand, start: Minute) -> Int {
+  claim result == counted(timeline.rests, demand, start)
+
+  end = start + demand.window
+  first = timeline.rests.partition_point(rest => rest.end <= start)
+  var stop = first
+  while stop < timeline.rests.size and timeline.rests[stop].start < end { stop += 1 }
+  inside = timeline.rests[first..stop]
+  proof outside_is_ignored(timeline.rests, first, stop, demand, start)
+
+  if demand.pieces is some(pieces) and pieces < inside.size {
+    return sum_of_longest(inside, pieces, start, end)
+  }
+
+  proof enough_pieces(inside, demand.pieces else inside.size, start, end)
+  inside.sum(rest => minutes_inside(rest, start, end))
+}
+
+fn sum_of_longest(rests: [Span], pieces: Pieces, from: Int, to: Int) -> Int {
+  claim result == best_choice(rests, pieces, from, to)
+
+  // best[count] is the most that `count` of the rests so far add up to.
+  var best = List.filled(pieces + 1, 0)
+  for at, rest in rests {
+    invariant best.size == pieces + 1
+    invariant every count in 0..=pieces { best[count] == best_choice(rests[..at], count, from, to) }
+
+    minutes = minutes_inside(rest, from, to)
+    for count in reverse 1..best.size {
+      invariant best.size == pieces + 1
+      invariant every n in 0..count { best[n] == best_choice(rests[..at], n, from, to) }
+      invariant every n in count..=pieces { best[n] == best_choice(rests[..at + 1], n, from, to) }
+
+      best[count] = max(best[count], best[count - 1] + minutes)
+    }
+  }
+
+  best[pieces]
+}
+
+fn minutes_inside(rest: Span, from: Int, to: Int) -> Int {
+  max(min(rest.end, to) - max(rest.start, from), 0)
+}
