@@ -1,4 +1,5 @@
 // A slow model of the spec, which looks at one minute at a time. It calls none of the real logic.
+import ./rules { Rule, Rules }
 import ./span { Span }
 
 // Says whether each minute of `from..to` is rest.
@@ -26,4 +27,25 @@ pub fn rest_among(window: [Bool], pieces: Int?) -> Int {
 
   lengths.sort()
   lengths.last_items(pieces else lengths.size).sum()
+}
+
+// Returns the rest under `rule` in each window that starts in `from..to`, and what the rule needs.
+pub fn every_window(
+  duties: [Span],
+  shortest_rest: Int,
+  rules: Rules,
+  rule: Rule,
+  from: Int,
+  to: Int,
+) -> (List<Int>, Int) {
+  length = if rule is :weekly_total { 7 * 24 * 60 } else { 24 * 60 }
+  (pieces, needed): (Int?, Int) = match rule {
+    :daily_total => (none, rules.daily_rest)
+    :weekly_total => (none, rules.weekly_rest)
+    :longest => (1, rules.longest_rest)
+    :pieces => (rules.max_pieces, rules.daily_rest)
+  }
+
+  resting = resting_minutes(duties, shortest_rest, from, to + length)
+  (List.filled_by(to - from, at => rest_among(resting[at..at + length], pieces)), needed)
 }

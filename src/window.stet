@@ -1,7 +1,7 @@
-// Measures the rest in one window.
+// Measures the rest in a window, and slides it along a timeline.
 import ./rules { Demand, Pieces }
 import ./span { Minute, Span }
-import ./timeline { Timeline }
+import ./timeline { Timeline, are_apart }
 
 part proofs/window
 
@@ -77,4 +77,39 @@ fn sum_of_longest(rests: [Span], pieces: Pieces, from: Int, to: Int) -> Int {
 
 fn minutes_inside(rest: Span, from: Int, to: Int) -> Int {
   max(min(rest.end, to) - max(rest.start, from), 0)
+}
+
+// Returns the first start in `from..to` whose window holds less than `bar` minutes of rest.
+pub fn first_below(
+  timeline: Timeline,
+  demand: Demand,
+  bar: Int,
+  from: Minute,
+  to: Minute,
+) -> Minute? {
+  claim if result is some(found) {
+    from <= found < to and counted(timeline.rests, demand, found) < bar
+  }
+
+  claim every start in from..(result else to) { counted(timeline.rests, demand, start) >= bar }
+
+  var start: Int = from
+  while start < to {
+    invariant from <= start
+    invariant every earlier in from..start { counted(timeline.rests, demand, earlier) >= bar }
+
+    spare = rest_in(timeline, demand, start) - bar
+    if spare < 0 { return start }
+
+    // A window loses at most a minute for each minute that it slides, so the next few are safe.
+    prove every later in start..start + spare + 1 {
+      counted(timeline.rests, demand, later) >= bar
+    } by {
+      slides_slowly(timeline.rests, demand, start, later)
+    }
+
+    start += spare + 1
+  }
+
+  none
 }

@@ -42,3 +42,44 @@ proof fn enough_pieces(rests: [Span], pieces: Int, from: Int, to: Int) {
   require pieces >= rests.size
   claim best_choice(rests, pieces, from, to) == total_rest(rests, from, to)
 }
+
+proof fn slides_slowly(rests: [Span], demand: Demand, start: Int, later: Int) {
+  require are_apart(rests), start <= later
+  claim counted(rests, demand, later) >= counted(rests, demand, start) - (later - start)
+
+  pieces = demand.pieces else rests.size
+  enough_pieces(rests, rests.size, start, start + demand.window)
+  enough_pieces(rests, rests.size, later, later + demand.window)
+  loses_only_what_it_leaves(rests, pieces, start, later, demand.window)
+  total_fits(rests, start, later)
+}
+
+proof fn loses_only_what_it_leaves(
+  rests: [Span],
+  pieces: Int,
+  start: Int,
+  later: Int,
+  length: Int,
+) {
+  require start <= later
+  claim best_choice(rests, pieces, later, later + length)
+    >= best_choice(rests, pieces, start, start + length) - total_rest(rests, start, later)
+
+  if rests.size > 0 {
+    loses_only_what_it_leaves(rests[..rests.size - 1], pieces, start, later, length)
+    loses_only_what_it_leaves(rests[..rests.size - 1], pieces - 1, start, later, length)
+  }
+}
+
+// No minute is in two rests.
+proof fn total_fits(rests: [Span], from: Int, to: Int) {
+  require are_apart(rests), from <= to
+  claim total_rest(rests, from, to) <= to - from
+
+  if rests.size > 0 {
+    earlier = rests[..rests.size - 1]
+    cut = max(from, min(to, rests[rests.size - 1].start))
+    total_fits(earlier, from, cut)
+    sum_same(earlier, rest => overlap(rest, from, to), rest => overlap(rest, from, cut))
+  }
+}
