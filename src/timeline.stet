@@ -41,6 +41,7 @@ pub fn Timeline.new(shortest_rest: ShortestRest) -> Timeline {
 
 pub fn Timeline.with_duty(self, duty: Span) -> Timeline {
   claim result.shortest_rest == @shortest_rest and result.duties == @duties + [duty]
+  claim result.rests == leftovers(@rests, duty, @shortest_rest)
 
   rests = rests_after(@rests, duty, @shortest_rest)
   Timeline { shortest_rest: @shortest_rest, duties: @duties + [duty], rests }
@@ -49,6 +50,7 @@ pub fn Timeline.with_duty(self, duty: Span) -> Timeline {
 // Cuts a duty out of the rests, and drops the naps that this leaves.
 fn rests_after(rests: [Span], duty: Span, shortest: ShortestRest) -> List<Span> {
   proved require are_apart(rests)
+  claim result == leftovers(rests, duty, shortest)
   claim are_apart(result)
   claim every piece in result { is_leftover(piece, rests, duty, shortest) }
   claim every gap: Span {
@@ -60,6 +62,7 @@ fn rests_after(rests: [Span], duty: Span, shortest: ShortestRest) -> List<Span> 
   var kept = List<Span>()
   kept.reserve(rests.size + 1)
   for at, rest in rests {
+    invariant kept == leftovers(rests[..at], duty, shortest)
     invariant are_apart(kept)
     invariant every piece in kept { at > 0 and piece.end <= rests[at - 1].end }
     invariant every piece in kept { is_leftover(piece, rests, duty, shortest) }
@@ -76,6 +79,15 @@ fn rests_after(rests: [Span], duty: Span, shortest: ShortestRest) -> List<Span> 
     if as_rest(max(rest.start, duty.end), rest.end, shortest) is some(after) { kept.push(after) }
   }
 
+  kept
+}
+
+// What `rests_after` returns, for claims about a duty that's never added.
+pub spec fn leftovers(rests: [Span], duty: Span, shortest: ShortestRest) -> [Span] {
+  rest = rests.last() else return []
+  var kept = leftovers(rests[..rests.size - 1], duty, shortest)
+  if as_rest(rest.start, min(rest.end, duty.start), shortest) is some(before) { kept += [before] }
+  if as_rest(max(rest.start, duty.end), rest.end, shortest) is some(after) { kept += [after] }
   kept
 }
 

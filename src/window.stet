@@ -1,7 +1,7 @@
 // Measures the rest in a window, and slides it along a timeline.
 import ./rules { Demand, Pieces }
 import ./span { Minute, Span }
-import ./timeline { Timeline, are_apart }
+import ./timeline { ShortestRest, Timeline, are_apart, leftovers }
 
 part proofs/window
 

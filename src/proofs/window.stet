@@ -83,3 +83,43 @@ proof fn total_fits(rests: [Span], from: Int, to: Int) {
     sum_same(earlier, rest => overlap(rest, from, to), rest => overlap(rest, from, cut))
   }
 }
+
+// A duty costs its own minutes and the naps beside it, so windows further away don't change.
+pub proof fn distant_duty_is_ignored(timeline: Timeline, duty: Span, demand: Demand, start: Int) {
+  require start + demand.window <= duty.start - timeline.shortest_rest
+    or start >= duty.end + timeline.shortest_rest
+
+  spec after = leftovers(timeline.rests, duty, timeline.shortest_rest)
+  claim counted(after, demand, start) == counted(timeline.rests, demand, start)
+
+  end = start + demand.window
+  pieces = demand.pieces else max(timeline.rests.size, after.size)
+  if demand.pieces is none {
+    enough_pieces(timeline.rests, pieces, start, end)
+    enough_pieces(after, pieces, start, end)
+  }
+
+  same_choice(timeline.rests, duty, timeline.shortest_rest, pieces, start, end)
+}
+
+proof fn same_choice(
+  rests: [Span],
+  duty: Span,
+  shortest: ShortestRest,
+  pieces: Int,
+  from: Int,
+  to: Int,
+) {
+  require every rest in rests { rest.length() >= shortest }
+  require to <= duty.start - shortest or from >= duty.end + shortest
+  claim best_choice(leftovers(rests, duty, shortest), pieces, from, to)
+    == best_choice(rests, pieces, from, to)
+
+  if rests.size > 0 {
+    earlier = rests[..rests.size - 1]
+    same_choice(earlier, duty, shortest, pieces, from, to)
+    same_choice(earlier, duty, shortest, pieces - 1, from, to)
+    more_pieces_hold_more(earlier, pieces, from, to)
+    more_pieces_hold_more(leftovers(earlier, duty, shortest), pieces - 1, from, to)
+  }
+}

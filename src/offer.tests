@@ -1,0 +1,82 @@
+import ./model
+import ./samples { day, hour, hours, rotation, timeline_of, usual_rules }
+
+const daily_only = Rules { ..usual_rules, weekly_rest: 0, longest_rest: 0, max_pieces: 99 }
+
+test "nobody is offered a job during their own duty" {
+  timeline = timeline_of([hours(8, 12)])
+  expect obstacle(timeline, usual_rules, hours(11, 13)) == :on_duty(hours(8, 12))
+  expect obstacle(timeline, usual_rules, hours(12, 13)) is none
+  expect obstacle(timeline, usual_rules, hours(7, 8)) is none
+}
+
+test "a well-rested person is refused if the job would spoil a later watch" {
+  timeline = timeline_of([hours(10, 22)])
+  expect obstacle(timeline, daily_only, hours(0, 2)) is none
+  expect obstacle(timeline, daily_only, hours(0, 3))
+    == :short_of_rest(Finding { rule: :daily_total, start: -2 * hour, rest: 9 * hour, needed: 600 })
+}
+
+test "a job is refused if it would spoil the week ahead" {
+  timeline = timeline_of(rotation(13, 24, days: 7))
+  expect obstacle(timeline, Rules { ..daily_only, weekly_rest: 77 * hour }, hours(-9, -8))
+    is some(:short_of_rest(Finding { rule: :weekly_total, rest: 4560, .. }))
+}
+
+test "a job costs the nap that it leaves beside it" {
+  timeline = timeline_of([hours(0, 13)])
+  job = Span { start: 13 * hour + 45, end: 14 * hour + 15 }
+  expect obstacle(timeline, daily_only, job) is some(:short_of_rest(Finding { rest: 585, .. }))
+}
+
+test "a shortfall elsewhere in the cruise doesn't rule anyone out" {
+  timeline = timeline_of([hours(0, 20)])
+  expect obstacle(timeline, usual_rules, hours(72, 74)) is none
+}
+
+test "someone who's already short gets no more work, even in a gap that wasn't rest" {
+  timeline = timeline_of([hours(0, 8), hours(9, 16)], shortest_rest: 2 * hour)
+  expect obstacle(timeline, usual_rules, hours(8, 9)) is some(:short_of_rest(_))
+}
+
+type Start = Int where 0 <= it < 2 * day
+type Length = Int where 1 <= it <= 7 * hour
+type Nap = Int where 0 <= it <= 2 * hour
+
+fn span_of(shift: (Start, Length)) -> Span { Span { start: shift.0, end: shift.0 + shift.1 } }
+
+// Two days of work can break this weekly rule.
+const short_trip_rules = Rules { ..usual_rules, weekly_rest: 145 * hour }
+
+test "an obstacle agrees with the model" (
+  shifts: [(Start, Length); 4],
+  wanted: (Start, Length),
+  nap: Nap,
+) {
+  set_time_limit(120s)
+  duties = shifts.map(shift => span_of(shift))
+  job = span_of(wanted)
+  found = obstacle(timeline_of(duties, nap), short_trip_rules, job)
+  if duties.any(duty => max(duty.start, job.start) < min(duty.end, job.end)) {
+    expect found is some(:on_duty(_))
+    return
+  }
+
+  var largest = 0
+  for rule in Rule.all {
+    length = if rule is :weekly_total { 7 * day } else { day }
+    (before, needed) = model.every_window(duties, nap, short_trip_rules, rule, -length, 3 * day)
+    (after, _) = model.every_window(duties + [job], nap, short_trip_rules, rule, -length, 3 * day)
+    for at, rest in after {
+      start = at - length
+      overlaps = start < job.end and job.start < start + length
+      if overlaps or rest < before[at] { largest = max(largest, needed - rest) }
+    }
+  }
+
+  if largest == 0 {
+    expect found is none
+  } else {
+    expect found is some(:short_of_rest(finding)) and finding.shortfall() == largest
+  }
+}
