@@ -1,4 +1,4 @@
-// Decides whether a person can take an unplanned job.
+// Decides whether a person can take an unplanned job, and when they could.
 import ./audit { Finding, examine }
 import ./rules { Demand, Rule, Rules }
 import ./span { Minute, Span, all_time }
@@ -44,6 +44,54 @@ pub fn obstacle(timeline: Timeline, rules: Rules, job: Span) -> Obstacle? {
   :short_of_rest(try Trial(timeline, job).largest_shortfall(rules))
 }
 
+// Returns the job at its first possible time, from its own start on, that ends by `deadline`.
+pub fn earliest_slot(timeline: Timeline, rules: Rules, job: Span, deadline: Minute) -> Span? {
+  claim if result is some(slot) {
+    is_postponement(slot, job, deadline) and can_take(timeline, rules, slot)
+  }
+
+  // No chance is missed.
+  claim every other: Span {
+    if is_postponement(other, job, deadline) and can_take(timeline, rules, other) {
+      result is some(slot) and slot.start <= other.start
+    }
+  }
+
+  // The window that ruled out the last try. It, or one just after it, usually rules out the next.
+  var suspect: (Rule, Minute)? = none
+  var start = job.start
+  while start + job.length() <= deadline {
+    invariant job.start <= start
+    invariant every other: Span {
+      if is_postponement(other, job, deadline) and other.start < start {
+        not can_take(timeline, rules, other)
+      }
+    }
+
+    slot = Span { start, end: start + job.length() }
+    if clash(timeline, slot) is some(duty) {
+      start = duty.end
+      continue
+    }
+
+    trial = Trial(timeline, slot)
+    if suspect is some((rule, from)) and trial.next_short(rules, rule, from) is some(window) {
+      suspect = (rule, window)
+    } else {
+      largest = trial.largest_shortfall(rules) else return slot
+      suspect = (largest.rule, largest.start)
+    }
+
+    start += 1
+  }
+
+  none
+}
+
+pub spec fn is_postponement(slot: Span, job: Span, deadline: Int) -> Bool {
+  slot.length() == job.length() and job.start <= slot.start and slot.end <= deadline
+}
+
 fn clash(timeline: Timeline, job: Span) -> Span? {
   timeline.duties.first_where(duty => duty.overlaps(job))
 }
@@ -66,12 +114,17 @@ fn Trial.worst_shortfall(self, rules: Rules, rule: Rule) -> Finding? {
   claim (result is none) == is_harmless(@before, @job, rules.demand(rule))
 
   demand = rules.demand(rule)
-  var worst = examine(@after, rules, rule, try @next_below(demand, demand.needed, all_time.start))
+  var worst = examine(@after, rules, rule, try @next_short(rules, rule, all_time.start))
   while @next_below(demand, worst.rest, worst.start + 1) is some(start) {
     worst = examine(@after, rules, rule, start)
   }
 
   worst
+}
+
+fn Trial.next_short(self, rules: Rules, rule: Rule, from: Minute) -> Minute? {
+  demand = rules.demand(rule)
+  @next_below(demand, demand.needed, from)
 }
 
 // Returns the first window from `from` on that the job affects and leaves below `bar`.

@@ -80,3 +80,38 @@ test "an obstacle agrees with the model" (
     expect found is some(:short_of_rest(finding)) and finding.shortfall() == largest
   }
 }
+
+test "the earliest slot is exact to the minute" {
+  timeline = timeline_of([hours(0, 13)])
+
+  // Any day that holds the whole watch has room for one more hour of work.
+  expect earliest_slot(timeline, daily_only, Span { start: 5 * hour, end: 6 * hour + 7 }, 3 * day)
+    == Span { start: 23 * hour, end: day + 7 }
+  expect earliest_slot(timeline, daily_only, hours(5, 6), 3 * day) == hours(13, 14)
+}
+
+test "a slot has to end by the deadline" {
+  timeline = timeline_of([hours(0, 13)])
+  expect earliest_slot(timeline, daily_only, hours(5, 6), 14 * hour) == hours(13, 14)
+  expect earliest_slot(timeline, daily_only, hours(5, 6), 14 * hour - 1) is none
+}
+
+test "a job that's too long for anyone has no slot" {
+  expect earliest_slot(timeline_of([]), usual_rules, hours(0, 15), 10 * day) is none
+}
+
+test "the earliest slot is the first minute with no obstacle" (
+  shifts: [(Start, Length); 6],
+  wanted: (Start, Length),
+  nap: Nap,
+) {
+  set_time_limit(120s)
+  timeline = timeline_of(shifts.map(shift => span_of(shift)), nap)
+  var slot = span_of(wanted)
+  found = earliest_slot(timeline, short_trip_rules, slot, 3 * day)
+  while slot.end <= 3 * day and obstacle(timeline, short_trip_rules, slot) is not none {
+    slot = Span { start: slot.start + 1, end: slot.end + 1 }
+  }
+
+  expect found == if slot.end <= 3 * day { some(slot) } else { none }
+}
