@@ -1,0 +1,126 @@
+// Reads the chief scientist's plan, and gives each person a timeline.
+import json { Json }
+import unicode
+import ./clock { DayTime, Length, Time, midnight }
+import ./rules { Pieces, Rules }
+import ./span { Span, minutes_per_day, minutes_per_week }
+import ./timeline { Timeline }
+
+pub data Plan { cruise: Span, rules: Rules, people: List<Person> }
+
+pub type Person {
+  pub readonly name: Text,
+  pub readonly duties: List<Duty>,
+  pub readonly timeline: Timeline,
+}
+  claim @timeline.duties == @duties.map(duty => duty.span)
+
+pub data Duty { what: Text, span: Span }
+
+// `place` is a path into the JSON, such as work[2].who. It's empty for a syntax error.
+pub data PlanError { place: Text, reason: Text }
+
+data PlanFile {
+  cruise: CruiseEntry,
+  rules: RulesEntry,
+  people: Names,
+  work: List<WorkEntry> = [],
+  drills: List<DrillEntry> = [],
+}
+
+PlanFile is Json
+
+data CruiseEntry { start: Time, end: Time }
+
+data RulesEntry {
+  daily_rest: PartOfDay,
+  weekly_rest: PartOfWeek,
+  longest_rest: PartOfDay,
+  max_pieces: Pieces,
+  shortest_rest: PartOfDay,
+}
+
+data WorkEntry { what: Text = "extra work", who: Names, start: Time, end: Time }
+data DrillEntry { what: Text = "drill", who: Names?, start: Time, end: Time }
+
+type PartOfDay = Length where it.minutes <= minutes_per_day, "can't be more than 24h"
+type PartOfWeek = Length where it.minutes <= minutes_per_week, "can't be more than 168h"
+type Names = List<Name> where not it.is_empty(), "must name someone"
+type Name = Text where not unicode.trim(it).is_empty(), "can't be blank"
+
+// A misspelled field or name is refused, since ignoring it would hide someone's work.
+pub fn Plan.read(source: [u8]) -> Plan fails PlanError {
+  file = json.decode_strict<PlanFile>(source) catch e {
+    fail PlanError { place: e.path, reason: "{e.reason}" }
+  }
+
+  cruise = span_of(file.cruise.start, file.cruise.end, "cruise")
+  var party = Party(file.people, file.rules.shortest_rest)
+  for at, work in file.work {
+    place = "work[{at}]"
+    span = span_within(cruise, work.start, work.end, place)
+    party.assign(work.who, [Duty { what: work.what, span }], place)
+  }
+
+  for at, drill in file.drills {
+    place = "drills[{at}]"
+    span = span_within(cruise, drill.start, drill.end, place)
+    party.assign(drill.who else file.people, [Duty { what: drill.what, span }], place)
+  }
+
+  Plan { cruise, rules: file.rules.in_minutes(), people: party.by_key.values() }
+}
+
+fn RulesEntry.in_minutes(self) -> Rules {
+  Rules {
+    daily_rest: @daily_rest.minutes,
+    weekly_rest: @weekly_rest.minutes,
+    longest_rest: @longest_rest.minutes,
+    max_pieces: @max_pieces,
+  }
+}
+
+fn span_of(start: Time, end: Time, place: Str) -> Span {
+  if end.minute <= start.minute { fail PlanError { place, reason: "must end after it starts" } }
+  Span { start: start.minute, end: end.minute }
+}
+
+// A date outside the cruise is probably mistyped, and would leave the real day looking free.
+fn span_within(cruise: Span, start: Time, end: Time, place: Str) -> Span {
+  span = span_of(start, end, place)
+  if not cruise.contains(span) {
+    fail PlanError { place, reason: "must be within the cruise" }
+  }
+
+  span
+}
+
+// The people in the plan's order, found by their names in any case.
+type Party { by_key: Map<Text, Person> }
+
+fn Party.new(names: [Name], shortest_rest: PartOfDay) -> Party {
+  var by_key = Map<Text, Person>()
+  for name in names {
+    key = unicode.name_key(name)
+    if by_key.has(key) {
+      fail PlanError { place: "people", reason: "lists {name} twice" }
+    }
+
+    by_key[key] = Person { name, duties: [], timeline: Timeline(shortest_rest.minutes) }
+  }
+
+  Party { by_key }
+}
+
+fn Party.assign(edit self, who: [Name], duties: [Duty], place: Str) {
+  for name in who {
+    edit person = @by_key.get(unicode.name_key(name))
+      else fail PlanError { place, reason: "{name} isn't one of the people" }
+    for duty in duties { person.add(duty) }
+  }
+}
+
+fn Person.add(edit self, duty: Duty) {
+  @duties.push(duty)
+  @timeline = @timeline.with_duty(duty.span)
+}

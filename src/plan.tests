@@ -1,0 +1,58 @@
+const usual = """
+  "cruise": \{"start": "1970-01-01T06:00", "end": "1970-01-04T02:00"},
+  "rules": \{"daily_rest": "10h", "weekly_rest": "77h", "longest_rest": "6h", "max_pieces": 2,
+    "shortest_rest": "45m"},
+  "people": ["Ana", "Ben"]
+  """
+
+// A plan for Ana and Ben from hour 6 to hour 74, with these fields too.
+fn source_with(fields: Str) -> Text { "\{{usual}, {fields}}" }
+
+// Each person's duties, as hours.
+fn duty_hours(fields: Str) -> List<List<(Int, Int)>> {
+  Plan.read(source_with(fields)).people.map(person => {
+    person.timeline.duties.map(duty => (duty.start / 60, duty.end / 60))
+  })
+}
+
+fn refusal(source: Str) -> Text {
+  _ = Plan.read(source) catch e { return "{e.place}: {e.reason}" }
+  "accepted"
+}
+
+const work = `"work": [{"who": ["ben"], "start": "1970-01-01T07:00", "end": "1970-01-02T01:00"}]`
+
+test "the rules are read in minutes" {
+  plan = Plan.read(source_with(work))
+  expect plan.rules
+    == Rules { daily_rest: 600, weekly_rest: 4620, longest_rest: 360, max_pieces: 2 }
+  expect plan.people.map(person => person.timeline.shortest_rest) == [45, 45]
+}
+
+test "extra work goes to the people named, in any case" {
+  expect duty_hours(work) == [[], [(7, 25)]]
+}
+
+test "a drill is for everyone unless it names people" {
+  times = `"start": "1970-01-02T00:00", "end": "1970-01-02T01:00"`
+  expect duty_hours("\"drills\": [\{{times}}]") == [[(24, 25)], [(24, 25)]]
+  expect duty_hours("\"drills\": [\{{times}, \"who\": [\"Ana\"]}]") == [[(24, 25)], []]
+}
+
+test "a mistake is refused, with its place" {
+  (from, to, expected) = each(
+    (`"ben"`, `"Bob"`, "work[0]: Bob isn't one of the people"),
+    (`["ben"]`, `[]`, "work[0].who: must name someone"),
+    (`"Ana"`, `"BEN "`, "people: lists Ben twice"),
+    (`"Ana"`, `" "`, "people[0]: can't be blank"),
+    ("02T01:00", "01T07:00", "work[0]: must end after it starts"),
+    ("02T01:00", "04T02:01", "work[0]: must be within the cruise"),
+    ("04T02:00", "01T06:00", "cruise: must end after it starts"),
+    ("01T07:00", "01T7", "work[0].start: must be a time such as 2027-03-01T14:30"),
+    ("10h", "25h", "rules.daily_rest: can't be more than 24h"),
+    ("77h", "169h", "rules.weekly_rest: can't be more than 168h"),
+    (": 2,", ": 0,", "rules.max_pieces: must be at least 1"),
+    (`"work"`, `"works"`, "works: line 4: works isn't allowed here. Did you mean work?"),
+  )
+  expect refusal(source_with(work).replace(from, to)) == expected
+}
