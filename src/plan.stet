@@ -1,5 +1,6 @@
 // Reads the chief scientist's plan, and gives each person a timeline.
 import json { Json }
+import time
 import unicode
 import ./clock { DayTime, Length, Time, midnight }
 import ./rules { Pieces, Rules }
@@ -24,6 +25,7 @@ data PlanFile {
   cruise: CruiseEntry,
   rules: RulesEntry,
   people: Names,
+  watches: List<WatchEntry> = [],
   work: List<WorkEntry> = [],
   drills: List<DrillEntry> = [],
 }
@@ -38,6 +40,16 @@ data RulesEntry {
   longest_rest: PartOfDay,
   max_pieces: Pieces,
   shortest_rest: PartOfDay,
+}
+
+// A watch begins each day from `first_day` to `last_day`, and may run past midnight.
+data WatchEntry {
+  what: Text = "watch",
+  who: Names,
+  start: DayTime,
+  end: DayTime,
+  first_day: time.Date?,
+  last_day: time.Date?,
 }
 
 data WorkEntry { what: Text = "extra work", who: Names, start: Time, end: Time }
@@ -56,6 +68,11 @@ pub fn Plan.read(source: [u8]) -> Plan fails PlanError {
 
   cruise = span_of(file.cruise.start, file.cruise.end, "cruise")
   var party = Party(file.people, file.rules.shortest_rest)
+  for at, watch in file.watches {
+    place = "watches[{at}]"
+    party.assign(watch.who, watch.duties(cruise, place), place)
+  }
+
   for at, work in file.work {
     place = "work[{at}]"
     span = span_within(cruise, work.start, work.end, place)
@@ -78,6 +95,38 @@ fn RulesEntry.in_minutes(self) -> Rules {
     longest_rest: @longest_rest.minutes,
     max_pieces: @max_pieces,
   }
+}
+
+// Returns each turn of the watch, cut off at the ends of the cruise.
+fn WatchEntry.duties(self, cruise: Span, place: Str) -> List<Duty> {
+  length = if @start.minute < @end.minute {
+    @end.minute - @start.minute
+  } else {
+    (@end.minute - @start.minute).floor_mod(minutes_per_day)
+  }
+
+  if length == 0 {
+    fail PlanError { place, reason: "can't start and end at the same time" }
+  }
+
+  // A watch that begins the evening before the cruise can reach into it.
+  var first = cruise.start.floor_div(minutes_per_day) - 1
+  var last = cruise.end.floor_div(minutes_per_day)
+  if @first_day is some(date) { first = max(first, date.day_number()) }
+  if @last_day is some(date) { last = min(last, date.day_number()) }
+
+  var duties = List<Duty>()
+  for day in first..=last {
+    start = day * minutes_per_day + @start.minute
+    turn = Span { start, end: start + length }
+    if turn.intersection(cruise) is some(span) { duties.push(Duty { what: @what, span }) }
+  }
+
+  if duties.is_empty() {
+    fail PlanError { place, reason: "has no day within the cruise" }
+  }
+
+  duties
 }
 
 fn span_of(start: Time, end: Time, place: Str) -> Span {

@@ -56,3 +56,35 @@ test "a mistake is refused, with its place" {
   )
   expect refusal(source_with(work).replace(from, to)) == expected
 }
+
+fn watch(start: Str, end: Str, days: Str = "") -> Text {
+  "\"watches\": [\{\"who\": [\"Ana\"], \"start\": \"{start}\", \"end\": \"{end}\"{days}}]"
+}
+
+test "a watch repeats every day" {
+  expect duty_hours(watch("12:00", "24:00")) == [[(12, 24), (36, 48), (60, 72)], []]
+  expect duty_hours(watch("12:00", "00:00")) == [[(12, 24), (36, 48), (60, 72)], []]
+  expect duty_hours(watch("00:00", "24:00"))[0] == [(6, 24), (24, 48), (48, 72), (72, 74)]
+}
+
+test "a night watch covers the first and last hours of the cruise" {
+  expect duty_hours(watch("20:00", "08:00"))[0] == [(6, 8), (20, 32), (44, 56), (68, 74)]
+}
+
+test "a watch's first and last days are those on which it begins" {
+  days = `, "first_day": "1970-01-01", "last_day": "1970-01-02"`
+  expect duty_hours(watch("20:00", "08:00", days))[0] == [(20, 32), (44, 56)]
+}
+
+test "a watch that's never stood is refused" {
+  expect refusal(source_with(each(watch("08:00", "08:00"), watch("24:00", "00:00"))))
+    == "watches[0]: can't start and end at the same time"
+
+  days = each(
+    `, "first_day": "1971-01-02"`,
+    `, "last_day": "1969-01-02"`,
+    `, "first_day": "1970-01-03", "last_day": "1970-01-02"`,
+  )
+  expect refusal(source_with(watch("08:00", "12:00", days)))
+    == "watches[0]: has no day within the cruise"
+}

@@ -20,3 +20,8 @@ pub fn Span.length(self) -> Int { @end - @start }
 pub fn Span.overlaps(self, other: Span) -> Bool { @start < other.end and other.start < @end }
 
 pub fn Span.contains(self, other: Span) -> Bool { @start <= other.start and other.end <= @end }
+
+pub fn Span.intersection(self, other: Span) -> Span? {
+  if not @overlaps(other) { return none }
+  Span { start: max(@start, other.start), end: min(@end, other.end) }
+}

@@ -39,12 +39,13 @@ pub fn Timeline.new(shortest_rest: ShortestRest) -> Timeline {
   Timeline { shortest_rest, duties: [], rests: [all_time] }
 }
 
-pub fn Timeline.with_duty(self, duty: Span) -> Timeline {
-  claim result.shortest_rest == @shortest_rest and result.duties == @duties + [duty]
-  claim result.rests == leftovers(@rests, duty, @shortest_rest)
+pub fn Timeline.with_duty(take self, duty: Span) -> Timeline {
+  claim result.shortest_rest == old @shortest_rest and result.duties == old @duties + [duty]
+  claim result.rests == leftovers(old @rests, duty, old @shortest_rest)
 
-  rests = rests_after(@rests, duty, @shortest_rest)
-  Timeline { shortest_rest: @shortest_rest, duties: @duties + [duty], rests }
+  @rests = rests_after(@rests, duty, @shortest_rest)
+  @duties.push(duty)
+  self
 }
 
 // Cuts a duty out of the rests, and drops the naps that this leaves.
