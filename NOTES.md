@@ -2,9 +2,13 @@
 
 ## Open questions
 1. **Does a window's edge cut a sleep short?** Here it does: a window holds only the part of a rest
-   that lies inside it. That is the strict reading of "every sliding window". So six hours on and
-   six off is 1h short of "10h in two pieces", because a day that starts in the middle of a rest
-   holds 3h, 6h and 3h. A ship that accepts that pattern has to allow three pieces.
+   that lies inside it. That's what "every sliding window, whatever time it starts" says, and it
+   misses nothing, but it's stricter than ships that only test windows which end during work:
+   - A day can hold the second half of one sleep and the first half of the next. So with no other
+     long rest between them, two sleeps of 10h30m can be 45m short of a "longest rest" of 6h.
+     Twelve hours on and twelve off passes with nothing to spare.
+   - Six hours on and six off is 1h short of "10h in two pieces", because a day that starts in the
+     middle of a rest holds 3h, 6h and 3h.
 2. **What does "the number of pieces allowed" limit?** Here, the day's required rest has to be found
    in that many pieces, and more rest on top of it does no harm. Counting every piece would fail
    four hours on and eight off, and would punish someone for an extra nap.

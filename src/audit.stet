@@ -51,5 +51,18 @@ pub fn worst_window(timeline: Timeline, rules: Rules, rule: Rule, cruise: Span) 
 
 // Returns the worst window under each rule.
 pub fn audit(timeline: Timeline, rules: Rules, cruise: Span) -> List<Finding> {
+  claim result.size == Rule.all.size
+  claim every at, rule in Rule.all { result[at] == worst_window(timeline, rules, rule, cruise) }
+  claim result.all(finding => finding.shortfall() == 0) == keeps_rules(timeline, rules, cruise)
+
   Rule.all.map(rule => worst_window(timeline, rules, rule, cruise))
+}
+
+pub spec fn keeps_rules(timeline: Timeline, rules: Rules, cruise: Span) -> Bool {
+  every rule: Rule {
+    demand = rules.demand(rule)
+    every start in cruise.start - demand.window + 1..cruise.end {
+      counted(timeline.rests, demand, start) >= demand.needed
+    }
+  }
 }

@@ -62,3 +62,9 @@ test "the worst window agrees with the model" (shifts: [(Start, Length); 6], nap
   expect worst_window(timeline_of(duties, nap), usual_rules, rule, cruise)
     == Finding { rule, start: first + at, rest: rests[at], needed }
 }
+
+// This is the strict reading that NOTES.md asks about.
+test "a window that holds half of two long sleeps holds no long sleep" {
+  drill = Span { start: 37 * hour, end: 37 * hour + 30 }
+  expect shortfalls(rotation(8, 24, days: 14) + [drill]) == [0, 0, 45, 0]
+}

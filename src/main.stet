@@ -1,1 +1,35 @@
-fn main() {}
+// The command that drives the library.
+import cli
+import io
+import system
+import ./plan { Plan, PlanError }
+import ./report { Report }
+
+// Tests a science party's rest over every sliding day and week.
+type Command =
+  | check(plan: cli.File)  // show each person's worst windows, and exit with 1 if anyone is short
+
+Command is cli.Cli
+
+fn run(command: Command) -> Report {
+  match command {
+    :check(file) => report.check(Plan.read(io.read(file.path())))
+  }
+}
+
+fn complain(exit_code: u8, message: Str) -> u8 {
+  io.report(exit_code, "rest: {system.unquoted_line(message)}")
+}
+
+fn main() -> u8 {
+  command = cli.read<Command>("rest") catch e { return cli.report(e) }
+  answer = run(command) catch e {
+    return match e {
+      PlanError(mistake) => complain(2, mistake.message())
+      io.Error(failure) => complain(2, "{failure}")
+    }
+  }
+
+  io.write_stdout(answer.text) catch e { return complain(3, "the output is incomplete: {e}") }
+  if answer.is_good { 0 } else { 1 }
+}

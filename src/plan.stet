@@ -21,6 +21,10 @@ pub data Duty { what: Text, span: Span }
 // `place` is a path into the JSON, such as work[2].who. It's empty for a syntax error.
 pub data PlanError { place: Text, reason: Text }
 
+pub fn PlanError.message(self) -> Text {
+  if @place.is_empty() { "the plan {@reason}" } else { "{@place}: {@reason}" }
+}
+
 data PlanFile {
   cruise: CruiseEntry,
   rules: RulesEntry,

@@ -16,7 +16,7 @@ fn duty_hours(fields: Str) -> List<List<(Int, Int)>> {
 }
 
 fn refusal(source: Str) -> Text {
-  _ = Plan.read(source) catch e { return "{e.place}: {e.reason}" }
+  _ = Plan.read(source) catch e { return e.message() }
   "accepted"
 }
 
