@@ -2,18 +2,24 @@
 import cli
 import io
 import system
+import ./clock { Length, Time }
 import ./plan { Plan, PlanError }
 import ./report { Report }
 
 // Tests a science party's rest over every sliding day and week.
 type Command =
-  | check(plan: cli.File)  // show each person's worst windows, and exit with 1 if anyone is short
+  | check(plan: cli.File)                               // show each person's worst windows
+  | offer(plan: cli.File, start: Time, length: Length)  // show who can take a new job
 
 Command is cli.Cli
 
 fn run(command: Command) -> Report {
   match command {
     :check(file) => report.check(Plan.read(io.read(file.path())))
+    :offer(file, start, length) => {
+      cruise_plan = Plan.read(io.read(file.path()))
+      report.offers(cruise_plan, cruise_plan.job(start, length))
+    }
   }
 }
 

@@ -77,3 +77,47 @@ test "a cruise may touch either end of the calendar" with scenarios {
     expect run_command("check plan").stdout.ends_with("rest: Ana\n")
   })
 }
+
+test "offer shows who can take a job, and when the others could" with scenarios {
+  with_plan(example, () => {
+    stdout = """
+      Name   Can start         Why not as asked
+      Ana    as asked
+      Ben    2027-03-03T16:00  watch from 2027-03-03T08:00 to 2027-03-03T16:00
+      Chidi  2027-03-03T11:59  longest rest would be 1h30m short from 2027-03-03T04:30
+      Dagny  2027-03-03T16:20  rest in 2 pieces would be 5h50m short from 2027-03-02T13:30
+
+      Can take it: Ana
+
+      """
+    expect run_command("offer plan 2027-03-03T09:00 3h") == CommandResult { stdout }
+  })
+}
+
+test "offer exits with 1 if nobody can take the job" with scenarios {
+  with_plan(example, () => {
+    stdout = """
+      Name   Can start        Why not as asked
+      Ana    not this cruise  watch from 2027-03-04T00:00 to 2027-03-04T08:00
+      Ben    not this cruise  watch from 2027-03-03T08:00 to 2027-03-03T16:00
+      Chidi  not this cruise  watch from 2027-03-03T16:00 to 2027-03-04T00:00
+      Dagny  not this cruise  longest rest would be 1h30m short from 2027-03-03T10:30
+
+      Nobody can take it as asked.
+
+      """
+    expect run_command("offer plan 2027-03-03T15:00 15h") == CommandResult { exit_code: 1, stdout }
+  })
+}
+
+test "a job has to fit in the cruise" with scenarios {
+  with_plan(example, () => {
+    expect run_command("offer plan 2027-03-10T23:00 1h").exit_code == 0
+    for job in ["2027-03-10T23:00 61m", "2027-02-28T23:59 1h", "2027-03-03T09:00 99999999h"] {
+      expect run_command("offer plan {job}") == refused("the job: must be within the cruise")
+    }
+
+    expect run_command("offer plan 2027-03-03T09:00 0m")
+      == refused("the job: must end after it starts")
+  })
+}

@@ -18,7 +18,7 @@ pub type Person {
 
 pub data Duty { what: Text, span: Span }
 
-// `place` is a path into the JSON, such as work[2].who. It's empty for a syntax error.
+// `place` says what's wrong, as in work[2].who. It's empty if that's the whole plan.
 pub data PlanError { place: Text, reason: Text }
 
 pub fn PlanError.message(self) -> Text {
@@ -90,6 +90,19 @@ pub fn Plan.read(source: [u8]) -> Plan fails PlanError {
   }
 
   Plan { cruise, rules: file.rules.in_minutes(), people: party.by_key.values() }
+}
+
+// Returns the span of a new job, which has to fit in the cruise.
+pub fn Plan.job(self, start: Time, length: Length) -> Span fails PlanError {
+  if length.minutes == 0 {
+    fail PlanError { place: "the job", reason: "must end after it starts" }
+  }
+
+  if start.minute < @cruise.start or length.minutes > @cruise.end - start.minute {
+    fail PlanError { place: "the job", reason: "must be within the cruise" }
+  }
+
+  Span { start: start.minute, end: start.minute + length.minutes }
 }
 
 fn RulesEntry.in_minutes(self) -> Rules {

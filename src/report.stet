@@ -3,8 +3,10 @@ import printf
 import unicode
 import ./audit { Finding, audit, keeps_rules }
 import ./clock { Length, Time }
-import ./plan { Plan }
+import ./offer { Obstacle, can_take, earliest_slot, obstacle }
+import ./plan { Person, Plan }
 import ./rules { Rule, Rules }
+import ./span { Span }
 
 // `is_good` says that the news is good, so that a script doesn't have to read the text.
 pub data Report { text: Text, is_good: Bool }
@@ -42,6 +44,51 @@ fn finding_row(name: Str, finding: Finding, rules: Rules) -> List<Text> {
   ]
   if finding.shortfall() > 0 { row.push("{Length { minutes: finding.shortfall() }}") }
   row
+}
+
+// Lists who can take a job, and when the others could. The news is good if someone can.
+pub fn offers(plan: Plan, job: Span) -> Report {
+  claim result.is_good == any person in plan.people { can_take(person.timeline, plan.rules, job) }
+
+  var rows: List<List<Text>> = [["Name", "Can start", "Why not as asked"]]
+  var able = List<Text>()
+  for person in plan.people {
+    if obstacle(person.timeline, plan.rules, job) is some(found) {
+      slot = earliest_slot(person.timeline, plan.rules, job, plan.cruise.end)
+      when: Text = if slot is some(later) {
+        "{Time { minute: later.start }}"
+      } else {
+        "not this cruise"
+      }
+
+      rows.push([person.name, when, explain(found, person, plan.rules)])
+    } else {
+      rows.push([person.name, "as asked"])
+      able.push(person.name)
+    }
+  }
+
+  verdict = if able.is_empty() {
+    "Nobody can take it as asked."
+  } else {
+    "Can take it: {listed(able)}"
+  }
+
+  Report { text: "{unicode.format_table(rows, [])}\n{verdict}\n", is_good: not able.is_empty() }
+}
+
+fn explain(found: Obstacle, person: Person, rules: Rules) -> Text {
+  match found {
+    :on_duty(span) => {
+      duty = person.duties.first_where(duty => duty.span == span)
+        else panic("a clash is with one of the person's own duties")
+      "{duty.what} from {Time { minute: span.start }} to {Time { minute: span.end }}"
+    }
+    :short_of_rest(finding) => {
+      shortfall = Length { minutes: finding.shortfall() }
+      "{rule_name(finding.rule, rules)} would be {shortfall} short from {Time { minute: finding.start }}"
+    }
+  }
 }
 
 fn rule_name(rule: Rule, rules: Rules) -> Text {
