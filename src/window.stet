@@ -1,7 +1,7 @@
 // Measures the rest in a window, and slides it along a timeline.
 import ./rules { Demand, Pieces }
 import ./span { Minute, Span }
-import ./timeline { ShortestRest, Timeline, are_apart, leftovers }
+import ./timeline { ShortestRest, Timeline, are_apart, is_free, leftovers }
 
 part proofs/window
 
@@ -31,6 +31,30 @@ pub spec fn counted(rests: [Span], demand: Demand, start: Int) -> Int {
   match demand.pieces {
     none => total_rest(rests, start, start + demand.window)
     some(pieces) => best_choice(rests, pieces, start, start + demand.window)
+  }
+}
+
+// A minute is rest if it's part of a free stretch that's too long to be a nap.
+pub spec fn is_resting(timeline: Timeline, minute: Int) -> Bool {
+  any gap: Span {
+    gap.start <= minute < gap.end
+      and gap.end - gap.start >= timeline.shortest_rest
+      and is_free(timeline.duties, gap)
+  }
+}
+
+// A total is what you'd get by going through the window a minute at a time, with only the duties.
+pub proof fn total_counts_minutes(timeline: Timeline, from: Int, to: Int) {
+  require from <= to
+  decreases to - from
+  claim total_rest(timeline.rests, from, to)
+    == range_list(from, to).count(minute => is_resting(timeline, minute))
+
+  if from < to {
+    total_counts_minutes(timeline, from, to - 1)
+    one_more_minute(timeline.rests, from, to - 1)
+    prove is_resting(timeline, to - 1)
+      == any rest in timeline.rests { rest.start <= to - 1 < rest.end }
   }
 }
 

@@ -123,3 +123,12 @@ proof fn same_choice(
     more_pieces_hold_more(leftovers(earlier, duty, shortest), pieces - 1, from, to)
   }
 }
+
+proof fn one_more_minute(rests: [Span], from: Int, minute: Int) {
+  require are_apart(rests), from <= minute
+
+  spec is_rest = any rest in rests { rest.start <= minute < rest.end }
+  claim total_rest(rests, from, minute + 1) == total_rest(rests, from, minute) + Int(is_rest)
+
+  if rests.size > 0 { one_more_minute(rests[..rests.size - 1], from, minute) }
+}
