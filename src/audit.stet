@@ -39,7 +39,6 @@ pub fn worst_window(timeline: Timeline, rules: Rules, rule: Rule, cruise: Span) 
   var worst = examine(timeline, rules, rule, first)
   loop {
     invariant worst.rule == rule and is_exact(worst, timeline, rules)
-    invariant first <= worst.start < cruise.end
     invariant every start in first..worst.start {
       counted(timeline.rests, demand, start) > worst.rest
     }

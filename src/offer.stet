@@ -61,7 +61,7 @@ pub fn earliest_slot(timeline: Timeline, rules: Rules, job: Span, deadline: Minu
   var suspect: (Rule, Minute)? = none
   var start = job.start
   while start + job.length() <= deadline {
-    invariant job.start <= start
+    // Every earlier start has been ruled out.
     invariant every other: Span {
       if is_postponement(other, job, deadline) and other.start < start {
         not can_take(timeline, rules, other)

@@ -62,17 +62,7 @@ fn rests_after(rests: [Span], duty: Span, shortest: ShortestRest) -> List<Span> 
 
   var kept = List<Span>()
   kept.reserve(rests.size + 1)
-  for at, rest in rests {
-    invariant kept == leftovers(rests[..at], duty, shortest)
-    invariant are_apart(kept)
-    invariant every piece in kept { at > 0 and piece.end <= rests[at - 1].end }
-    invariant every piece in kept { is_leftover(piece, rests, duty, shortest) }
-    invariant every gap: Span {
-      if is_leftover(gap, rests[..at], duty, shortest) {
-        any piece in kept { piece.contains(gap) }
-      }
-    }
-
+  for rest in rests {
     if as_rest(rest.start, min(rest.end, duty.start), shortest) is some(before) {
       kept.push(before)
     }

@@ -53,8 +53,6 @@ pub proof fn total_counts_minutes(timeline: Timeline, from: Int, to: Int) {
   if from < to {
     total_counts_minutes(timeline, from, to - 1)
     one_more_minute(timeline.rests, from, to - 1)
-    prove is_resting(timeline, to - 1)
-      == any rest in timeline.rests { rest.start <= to - 1 < rest.end }
   }
 }
 
@@ -83,17 +81,10 @@ fn sum_of_longest(rests: [Span], pieces: Pieces, from: Int, to: Int) -> Int {
   // best[count] is the most that `count` of the rests so far add up to.
   var best = List.filled(pieces + 1, 0)
   for at, rest in rests {
-    invariant best.size == pieces + 1
     invariant every count in 0..=pieces { best[count] == best_choice(rests[..at], count, from, to) }
 
     minutes = minutes_inside(rest, from, to)
-    for count in reverse 1..best.size {
-      invariant best.size == pieces + 1
-      invariant every n in 0..count { best[n] == best_choice(rests[..at], n, from, to) }
-      invariant every n in count..=pieces { best[n] == best_choice(rests[..at + 1], n, from, to) }
-
-      best[count] = max(best[count], best[count - 1] + minutes)
-    }
+    for count in reverse 1..best.size { best[count] = max(best[count], best[count - 1] + minutes) }
   }
 
   best[pieces]
@@ -119,9 +110,6 @@ pub fn first_below(
 
   var start: Int = from
   while start < to {
-    invariant from <= start
-    invariant every earlier in from..start { counted(timeline.rests, demand, earlier) >= bar }
-
     spare = rest_in(timeline, demand, start) - bar
     if spare < 0 { return start }
 

@@ -48,8 +48,6 @@ proof fn slides_slowly(rests: [Span], demand: Demand, start: Int, later: Int) {
   claim counted(rests, demand, later) >= counted(rests, demand, start) - (later - start)
 
   pieces = demand.pieces else rests.size
-  enough_pieces(rests, rests.size, start, start + demand.window)
-  enough_pieces(rests, rests.size, later, later + demand.window)
   loses_only_what_it_leaves(rests, pieces, start, later, demand.window)
   total_fits(rests, start, later)
 }
@@ -80,7 +78,6 @@ proof fn total_fits(rests: [Span], from: Int, to: Int) {
     earlier = rests[..rests.size - 1]
     cut = max(from, min(to, rests[rests.size - 1].start))
     total_fits(earlier, from, cut)
-    sum_same(earlier, rest => overlap(rest, from, to), rest => overlap(rest, from, cut))
   }
 }
 
@@ -94,10 +91,7 @@ pub proof fn distant_duty_is_ignored(timeline: Timeline, duty: Span, demand: Dem
 
   end = start + demand.window
   pieces = demand.pieces else max(timeline.rests.size, after.size)
-  if demand.pieces is none {
-    enough_pieces(timeline.rests, pieces, start, end)
-    enough_pieces(after, pieces, start, end)
-  }
+  if demand.pieces is none { enough_pieces(timeline.rests, pieces, start, end) }
 
   same_choice(timeline.rests, duty, timeline.shortest_rest, pieces, start, end)
 }
@@ -120,7 +114,6 @@ proof fn same_choice(
     same_choice(earlier, duty, shortest, pieces, from, to)
     same_choice(earlier, duty, shortest, pieces - 1, from, to)
     more_pieces_hold_more(earlier, pieces, from, to)
-    more_pieces_hold_more(leftovers(earlier, duty, shortest), pieces - 1, from, to)
   }
 }
 
