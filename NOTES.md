@@ -23,3 +23,17 @@
 4. Nobody is offered a job that would make their planned watches break the rules, before the job
    or after it, or that overlaps a duty of theirs.
 5. Whoever can take a job is listed, and each of the others gets the first minute when they could.
+
+## Other rules
+- A rest is judged a nap by its whole length, so the last minutes of a long sleep count in a window.
+- Windows that reach past either end of the cruise are examined too. Of equally bad windows, the
+  earliest is reported.
+- A shortfall that a job doesn't touch doesn't rule the person out. But they get no work inside a
+  window that's already short, even in a gap that wasn't rest.
+- A refusal names a duty that clashes if there is one, and otherwise the largest shortfall.
+- A later time is never before the one that was asked for, and the job has to end within the cruise.
+- Duties may overlap. A watch is cut off at the ends of the cruise, and one that crosses midnight
+  also covers the cruise's first morning, unless `first_day` says otherwise.
+- Extra work, a drill or a job outside the cruise is refused, since its date is probably mistyped.
+  So is a watch with no day in the cruise, or one that starts and ends at the same time.
+- An unknown field or name is refused. Names match whatever their case.
