@@ -88,3 +88,11 @@ test "a watch that's never stood is refused" {
   expect refusal(source_with(watch("08:00", "12:00", days)))
     == "watches[0]: has no day within the cruise"
 }
+
+test "a damaged plan is read or refused, without a panic" (position: u16, new_byte: u8?) {
+  days = `, "first_day": "1970-01-01", "last_day": "1970-01-02"`
+  var source = source_with("{work}, {watch("20:00", "08:00", days)}").into_bytes()
+  at = Int(position) % source.size
+  if new_byte is some(byte) { source[at] = byte } else { source.truncate(at) }
+  _ = Plan.read(source) catch e { expect not e.reason.is_empty() }
+}
