@@ -43,6 +43,14 @@ test "enough rest in too many pieces is a shortfall" {
   expect shortfalls(rotation(4, 8, days: 14)) == [0, 0, 2 * hour, 2 * hour]
 }
 
+test "each piece that the ship allows counts, and no more" {
+  // Three hours on and one off leaves any day six hours of rest, in six pieces or seven.
+  max_pieces = each(1..=8)
+  rules = Rules { ..usual_rules, max_pieces }
+  worst = worst_window(timeline_of(rotation(3, 4, days: 14)), rules, :pieces, fortnight)
+  expect worst.rest == if max_pieces == 6 { 5 * hour + 30 } else { min(max_pieces, 6) * hour }
+}
+
 test "a window that begins before the cruise can be the worst" {
   worst = worst_window(timeline_of([hours(0, 14)]), usual_rules, :longest, fortnight)
   expect worst.start == -5 * hour and worst.rest == 5 * hour

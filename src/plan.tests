@@ -1,3 +1,5 @@
+import ./timeline { ShortestRest }
+
 const usual = """
   "cruise": \{"start": "1970-01-01T06:00", "end": "1970-01-04T02:00"},
   "rules": \{"daily_rest": "10h", "weekly_rest": "77h", "longest_rest": "6h", "max_pieces": 2,
@@ -27,6 +29,17 @@ test "the rules are read in minutes" {
   expect plan.rules
     == Rules { daily_rest: 600, weekly_rest: 4620, longest_rest: 360, max_pieces: 2 }
   expect plan.people.map(person => person.timeline.shortest_rest) == [45, 45]
+}
+
+test "any rules are read as they're written" (rules: Rules, shortest_rest: ShortestRest) {
+  source = """
+    \{"cruise": \{"start": "1970-01-01T06:00", "end": "1970-01-04T02:00"}, "people": ["Ana"],
+    "rules": \{"daily_rest": "{rules.daily_rest}m", "weekly_rest": "{rules.weekly_rest}m",
+      "longest_rest": "{rules.longest_rest}m", "max_pieces": {rules.max_pieces},
+      "shortest_rest": "{shortest_rest}m"}}
+    """
+  plan = Plan.read(source)
+  expect plan.rules == rules and plan.people[0].timeline.shortest_rest == shortest_rest
 }
 
 test "extra work goes to the people named, in any case" {

@@ -20,6 +20,15 @@ pub data Demand { window: WeekMinutes, pieces: Pieces?, needed: WeekMinutes }
   where 0 < window, needed <= window
 
 pub fn Rules.demand(self, rule: Rule) -> Demand {
+  // Every other claim about a rule goes through this function, so it's held to the ship's numbers.
+  claim result.window == if rule is :weekly_total { 168 * 60 } else { 24 * 60 }
+  claim match rule {
+    :daily_total => result.needed == @daily_rest and result.pieces is none
+    :weekly_total => result.needed == @weekly_rest and result.pieces is none
+    :longest => result.needed == @longest_rest and result.pieces == 1
+    :pieces => result.needed == @daily_rest and result.pieces == @max_pieces
+  }
+
   match rule {
     :daily_total => Demand { window: minutes_per_day, pieces: none, needed: @daily_rest }
     :weekly_total => Demand { window: minutes_per_week, pieces: none, needed: @weekly_rest }

@@ -1,5 +1,5 @@
 import ./model
-import ./rules { Rule }
+import ./rules { Rule, Rules }
 import ./samples { hour, hours, rotation, timeline_of, usual_rules }
 
 fn hours_of_rest(duties: [Span], rule: Rule, start_hour: Int) -> Int {
@@ -37,4 +37,18 @@ test "a window agrees with the model" (
   resting = model.resting_minutes(duties, shortest, start - 15, start + 15)
   expect rest_in(timeline_of(duties, shortest), demand, start - 15)
     == model.rest_among(resting, demand.pieces)
+}
+
+test "each rule agrees with the model, whatever the ship's numbers" (
+  shifts: List<(Small, Few)>,
+  drawn: Rules,
+  max_pieces: Few,
+  rule: Rule,
+) {
+  rules = Rules { ..drawn, max_pieces }
+  duties = shifts.map(((from, length)) => Span { start: 24 * from, end: 24 * from + 7 * length })
+  demand = rules.demand(rule)
+  (rests, needed) = model.every_window(duties, 20, rules, rule, 0, 1)
+  expect rest_in(timeline_of(duties, 20), demand, 0) == rests[0]
+  expect demand.needed == needed
 }
