@@ -7,7 +7,11 @@ import ./window { counted, first_below, rest_in }
 // How one window fares under one rule. `rest` and `needed` are in minutes.
 pub data Finding { rule: Rule, start: Minute, rest: Int, needed: Int }
 
-pub fn Finding.shortfall(self) -> Int { max(@needed - @rest, 0) }
+pub fn Finding.shortfall(self) -> Int {
+  claim if @rest >= @needed { result == 0 } else { @rest + result == @needed }
+
+  max(@needed - @rest, 0)
+}
 
 pub fn examine(timeline: Timeline, rules: Rules, rule: Rule, start: Minute) -> Finding {
   claim is_exact(result, timeline, rules) and result.rule == rule and result.start == start
