@@ -30,7 +30,9 @@
   earliest is reported.
 - A shortfall that a job doesn't touch doesn't rule the person out. But they get no work inside a
   window that's already short, even in a gap that wasn't rest.
-- A refusal names a duty that clashes if there is one, and otherwise the largest shortfall.
+- A refusal names a duty that clashes if there is one, and otherwise the largest shortfall. Of
+  several duties it names the first in the plan, taking watches, then work, then drills. Of rules
+  that are equally short it names the first of day, week, longest rest and pieces.
 - A later time is never before the one that was asked for, and the job has to end within the cruise.
 - Duties may overlap. A watch is cut off at the ends of the cruise, and one that crosses midnight
   also covers the cruise's first morning, unless `first_day` says otherwise.

@@ -1,5 +1,5 @@
 // Decides whether a person can take an unplanned job, and when they could.
-import ./audit { Finding, examine }
+import ./audit { Finding, examine, is_exact }
 import ./rules { Demand, Rule, Rules }
 import ./span { Minute, Span, all_time }
 import ./timeline { Timeline, is_free, leftovers }
@@ -27,9 +27,49 @@ spec fn falls_below(timeline: Timeline, job: Span, demand: Demand, start: Int, b
   after < bar and (overlaps or after < counted(timeline.rests, demand, start))
 }
 
+// A refusal names a duty that clashes if there is one, and otherwise the largest shortfall.
+pub spec fn is_reason(found: Obstacle, timeline: Timeline, rules: Rules, job: Span) -> Bool {
+  match found {
+    :on_duty(duty) => timeline.duties.has(duty) and duty.overlaps(job)
+    :short_of_rest(finding) =>
+      is_free(timeline.duties, job) and is_largest_shortfall(finding, timeline, rules, job)
+  }
+}
+
+spec fn is_largest_shortfall(
+  finding: Finding,
+  timeline: Timeline,
+  rules: Rules,
+  job: Span,
+) -> Bool {
+  is_worst_shortfall(finding, timeline, job, rules.demand(finding.rule))
+    and every rule: Rule, start: Minute {
+      demand = rules.demand(rule)
+      not falls_below(timeline, job, demand, start, demand.needed - (finding.needed - finding.rest))
+    }
+}
+
+// The finding is exact, and is the earliest of the worst windows that the job leaves short.
+spec fn is_worst_shortfall(
+  finding: Finding,
+  timeline: Timeline,
+  job: Span,
+  demand: Demand,
+) -> Bool {
+  after = leftovers(timeline.rests, job, timeline.shortest_rest)
+  finding.rest == counted(after, demand, finding.start)
+    and finding.needed == demand.needed
+    and falls_below(timeline, job, demand, finding.start, demand.needed)
+    and every start: Minute {
+      bar = if start < finding.start { finding.rest + 1 } else { finding.rest }
+      not falls_below(timeline, job, demand, start, bar)
+    }
+}
+
 // Returns a duty that clashes with the job, or else the largest shortfall that the job would leave.
 pub fn obstacle(timeline: Timeline, rules: Rules, job: Span) -> Obstacle? {
   claim (result is none) == can_take(timeline, rules, job)
+  claim if result is some(found) { is_reason(found, timeline, rules, job) }
 
   // Taking the job causes no shortfall and deepens none, before the job or after it.
   claim if result is none {
@@ -106,16 +146,26 @@ fn Trial.new(timeline: Timeline, job: Span) -> Trial {
 
 fn Trial.largest_shortfall(self, rules: Rules) -> Finding? {
   claim (result is none) == every rule: Rule { is_harmless(@before, @job, rules.demand(rule)) }
+  claim if result is some(finding) { is_largest_shortfall(finding, @before, rules, @job) }
 
   Rule.all.filter_map(rule => @worst_shortfall(rules, rule)).max_by(worst => worst.shortfall())
 }
 
 fn Trial.worst_shortfall(self, rules: Rules, rule: Rule) -> Finding? {
   claim (result is none) == is_harmless(@before, @job, rules.demand(rule))
+  claim if result is some(finding) {
+    finding.rule == rule and is_worst_shortfall(finding, @before, @job, rules.demand(rule))
+  }
 
   demand = rules.demand(rule)
   var worst = examine(@after, rules, rule, try @next_short(rules, rule, all_time.start))
   while @next_below(demand, worst.rest, worst.start + 1) is some(start) {
+    invariant worst.rule == rule and is_exact(worst, @after, rules)
+    invariant falls_below(@before, @job, demand, worst.start, demand.needed)
+    invariant every earlier: Minute {
+      earlier >= worst.start or not falls_below(@before, @job, demand, earlier, worst.rest + 1)
+    }
+
     worst = examine(@after, rules, rule, start)
   }
 

@@ -10,6 +10,23 @@ test "nobody is offered a job during their own duty" {
   expect obstacle(timeline, usual_rules, hours(7, 8)) is none
 }
 
+test "a refusal names a duty that clashes, and the first one listed if several do" {
+  timeline = timeline_of([hours(0, 4), hours(11, 20), hours(8, 12)])
+  expect obstacle(timeline, usual_rules, hours(4, 13)) == :on_duty(hours(11, 20))
+}
+
+test "a refusal names the rule with the largest shortfall" {
+  (rules, expected) = each(
+    (Rules { ..daily_only, daily_rest: 17 * hour }, Rule.daily_total),
+    (Rules { ..daily_only, daily_rest: 17 * hour, weekly_rest: 162 * hour }, Rule.weekly_total),
+    (Rules { ..daily_only, daily_rest: 17 * hour, longest_rest: 9 * hour }, Rule.longest),
+    (Rules { ..daily_only, daily_rest: 17 * hour, max_pieces: 2 }, Rule.pieces),
+  )
+  found = obstacle(timeline_of([hours(0, 4)]), rules, hours(6, 10))
+  expect found is some(:short_of_rest(finding)) and finding.rule == expected
+  expect found == model_obstacle([hours(0, 4)], hour, rules, hours(6, 10))
+}
+
 test "a well-rested person is refused if the job would spoil a later watch" {
   timeline = timeline_of([hours(10, 22)])
   expect obstacle(timeline, daily_only, hours(0, 2)) is none
@@ -56,29 +73,33 @@ test "an obstacle agrees with the model" (
   set_time_limit(120s)
   duties = shifts.map(shift => span_of(shift))
   job = span_of(wanted)
-  found = obstacle(timeline_of(duties, nap), short_trip_rules, job)
-  if duties.any(duty => max(duty.start, job.start) < min(duty.end, job.end)) {
-    expect found is some(:on_duty(_))
-    return
+  expect obstacle(timeline_of(duties, nap), short_trip_rules, job)
+    == model_obstacle(duties, nap, short_trip_rules, job)
+}
+
+// Of equal reasons, this keeps the first duty, or else the first rule and its earliest window.
+fn model_obstacle(duties: [Span], nap: Int, rules: Rules, job: Span) -> Obstacle? {
+  for duty in duties {
+    if max(duty.start, job.start) < min(duty.end, job.end) { return :on_duty(duty) }
   }
 
+  var found: Obstacle? = none
   var largest = 0
   for rule in Rule.all {
     length = if rule is :weekly_total { 7 * day } else { day }
-    (before, needed) = model.every_window(duties, nap, short_trip_rules, rule, -length, 3 * day)
-    (after, _) = model.every_window(duties + [job], nap, short_trip_rules, rule, -length, 3 * day)
+    (before, needed) = model.every_window(duties, nap, rules, rule, -length, 3 * day)
+    (after, _) = model.every_window(duties + [job], nap, rules, rule, -length, 3 * day)
     for at, rest in after {
       start = at - length
       overlaps = start < job.end and job.start < start + length
-      if overlaps or rest < before[at] { largest = max(largest, needed - rest) }
+      if (overlaps or rest < before[at]) and needed - rest > largest {
+        largest = needed - rest
+        found = :short_of_rest(Finding { rule, start, rest, needed })
+      }
     }
   }
 
-  if largest == 0 {
-    expect found is none
-  } else {
-    expect found is some(:short_of_rest(finding)) and finding.shortfall() == largest
-  }
+  found
 }
 
 test "the earliest slot is exact to the minute" {
