@@ -35,7 +35,8 @@
   that are equally short it names the first of day, week, longest rest and pieces.
 - A later time is never before the one that was asked for, and the job has to end within the cruise.
 - Duties may overlap. A watch is cut off at the ends of the cruise, and one that crosses midnight
-  also covers the cruise's first morning, unless `first_day` says otherwise.
+  also covers the cruise's first morning, unless `first_day` says otherwise. For `first_day` and
+  `last_day`, a watch that starts at 24:00 begins on the day that ends then.
 - Extra work, a drill or a job outside the cruise is refused, since its date is probably mistyped.
   So is a watch with no day in the cruise, or one that starts and ends at the same time.
 - An unknown field or name is refused. Names match whatever their case.

@@ -114,8 +114,40 @@ fn RulesEntry.in_minutes(self) -> Rules {
   }
 }
 
+// Says whether someone on this watch is on duty at `minute`, going by the clock and the calendar.
+spec fn WatchEntry.is_stood_at(self, minute: Int) -> Bool {
+  today = minute.floor_div(24 * 60)
+  clock = minute.floor_mod(24 * 60)
+  if @start.minute <= @end.minute {
+    @begins_on(today) and @start.minute <= clock < @end.minute
+  } else {
+    (@begins_on(today) and @start.minute <= clock)
+      or (@begins_on(today - 1) and clock < @end.minute)
+  }
+}
+
+spec fn WatchEntry.begins_on(self, day: Int) -> Bool {
+  (if @first_day is some(first) { first.day_number() <= day })
+    and (if @last_day is some(last) { day <= last.day_number() })
+}
+
+spec fn covers(duties: [Duty], what: Str, minute: Int) -> Bool {
+  any duty in duties { duty.what == what and duty.span.has(minute) }
+}
+
 // Returns each turn of the watch, cut off at the ends of the cruise.
 fn WatchEntry.duties(self, cruise: Span, place: Str) -> List<Duty> {
+  claim succeeds == any minute: Int { cruise.has(minute) and @is_stood_at(minute) }
+  claim if succeeds {
+    every duty in result { duty.what == @what }
+  }
+
+  claim if succeeds {
+    every minute: Int {
+      covers(result, @what, minute) == (cruise.has(minute) and @is_stood_at(minute))
+    }
+  }
+
   length = if @start.minute < @end.minute {
     @end.minute - @start.minute
   } else {
@@ -134,6 +166,12 @@ fn WatchEntry.duties(self, cruise: Span, place: Str) -> List<Duty> {
 
   var duties = List<Duty>()
   for day in first..=last {
+    invariant every duty in duties { duty.what == @what }
+    invariant every minute: Int {
+      began = (minute - @start.minute).floor_div(minutes_per_day)
+      covers(duties, @what, minute) == (cruise.has(minute) and @is_stood_at(minute) and began < day)
+    }
+
     start = day * minutes_per_day + @start.minute
     turn = Span { start, end: start + length }
     if turn.intersection(cruise) is some(span) { duties.push(Duty { what: @what, span }) }

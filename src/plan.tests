@@ -89,6 +89,11 @@ test "a watch's first and last days are those on which it begins" {
   expect duty_hours(watch("20:00", "08:00", days))[0] == [(20, 32), (44, 56)]
 }
 
+test "a watch that starts at 24:00 belongs to the day that ends then" {
+  days = `, "first_day": "1970-01-01", "last_day": "1970-01-02"`
+  expect duty_hours(watch("24:00", "04:00", days))[0] == [(24, 28), (48, 52)]
+}
+
 test "a watch that's never stood is refused" {
   expect refusal(source_with(each(watch("08:00", "08:00"), watch("24:00", "00:00"))))
     == "watches[0]: can't start and end at the same time"
