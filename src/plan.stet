@@ -66,24 +66,115 @@ type Name = Text where not unicode.trim(it).is_empty(), "can't be blank"
 
 // A misspelled field or name is refused, since ignoring it would hide someone's work.
 pub fn Plan.read(source: [u8]) -> Plan fails PlanError {
+  claim if succeeds {
+    json.decode_strict<PlanFile>(source) returns file and follows(result, file)
+  }
+
   file = json.decode_strict<PlanFile>(source) catch e {
     fail PlanError { place: e.path, reason: "{e.reason}" }
   }
 
+  plan_of(file)
+}
+
+// The plan has the file's cruise, rules and people, and each person has just the file's duties.
+spec fn follows(plan: Plan, file: PlanFile) -> Bool {
+  plan.cruise.start == file.cruise.start.minute
+    and plan.cruise.end == file.cruise.end.minute
+    and plan.rules.daily_rest == file.rules.daily_rest.minutes
+    and plan.rules.weekly_rest == file.rules.weekly_rest.minutes
+    and plan.rules.longest_rest == file.rules.longest_rest.minutes
+    and plan.rules.max_pieces == file.rules.max_pieces
+    and plan.people.size == file.people.size
+    and every at, person in plan.people {
+      person.name == file.people[at]
+        and person.timeline.shortest_rest == file.rules.shortest_rest.minutes
+        and every what: Text, minute: Int {
+          covers(person.duties, what, minute)
+            == (is_on_watch(file.watches, plan.cruise, person.name, what, minute)
+              or is_at_work(file.work, person.name, what, minute)
+              or is_at_drill(file.drills, person.name, what, minute))
+        }
+    }
+}
+
+spec fn is_on_watch(
+  watches: [WatchEntry],
+  cruise: Span,
+  name: Str,
+  what: Str,
+  minute: Int,
+) -> Bool {
+  any watch in watches {
+    is_among(name, watch.who)
+      and watch.what == what
+      and cruise.has(minute)
+      and watch.is_stood_at(minute)
+  }
+}
+
+spec fn is_at_work(jobs: [WorkEntry], name: Str, what: Str, minute: Int) -> Bool {
+  any work in jobs {
+    is_among(name, work.who) and work.what == what and work.start.minute <= minute < work.end.minute
+  }
+}
+
+spec fn is_at_drill(drills: [DrillEntry], name: Str, what: Str, minute: Int) -> Bool {
+  any drill in drills {
+    (if drill.who is some(who) { is_among(name, who) })
+      and drill.what == what
+      and drill.start.minute <= minute < drill.end.minute
+  }
+}
+
+spec fn is_among(name: Str, names: [Name]) -> Bool {
+  any other in names { unicode.name_key(other) == unicode.name_key(name) }
+}
+
+fn plan_of(file: PlanFile) -> Plan {
+  claim if succeeds { follows(result, file) }
+
   cruise = span_of(file.cruise.start, file.cruise.end, "cruise")
   var party = Party(file.people, file.rules.shortest_rest)
   for at, watch in file.watches {
+    invariant party.lists(file.people, file.rules.shortest_rest.minutes)
+    invariant every _, person in party.by_key {
+      every what: Text, minute: Int {
+        covers(person.duties, what, minute)
+          == is_on_watch(file.watches[..at], cruise, person.name, what, minute)
+      }
+    }
+
     place = "watches[{at}]"
     party.assign(watch.who, watch.duties(cruise, place), place)
   }
 
   for at, work in file.work {
+    invariant party.lists(file.people, file.rules.shortest_rest.minutes)
+    invariant every _, person in party.by_key {
+      every what: Text, minute: Int {
+        covers(person.duties, what, minute)
+          == (is_on_watch(file.watches, cruise, person.name, what, minute)
+            or is_at_work(file.work[..at], person.name, what, minute))
+      }
+    }
+
     place = "work[{at}]"
     span = span_within(cruise, work.start, work.end, place)
     party.assign(work.who, [Duty { what: work.what, span }], place)
   }
 
   for at, drill in file.drills {
+    invariant party.lists(file.people, file.rules.shortest_rest.minutes)
+    invariant every _, person in party.by_key {
+      every what: Text, minute: Int {
+        covers(person.duties, what, minute)
+          == (is_on_watch(file.watches, cruise, person.name, what, minute)
+            or is_at_work(file.work, person.name, what, minute)
+            or is_at_drill(file.drills[..at], person.name, what, minute))
+      }
+    }
+
     place = "drills[{at}]"
     span = span_within(cruise, drill.start, drill.end, place)
     party.assign(drill.who else file.people, [Duty { what: drill.what, span }], place)
@@ -201,8 +292,20 @@ fn span_within(cruise: Span, start: Time, end: Time, place: Str) -> Span {
 
 // The people in the plan's order, found by their names in any case.
 type Party { by_key: Map<Text, Person> }
+  claim every key, person in @by_key { key == unicode.name_key(person.name) }
+
+spec fn Party.lists(self, names: [Name], shortest_rest: Int) -> Bool {
+  @by_key.size == names.size and every at, person in @by_key.values() {
+    person.name == names[at] and person.timeline.shortest_rest == shortest_rest
+  }
+}
 
 fn Party.new(names: [Name], shortest_rest: PartOfDay) -> Party {
+  claim if succeeds { result.lists(names, shortest_rest.minutes) }
+  claim if succeeds {
+    every _, person in result.by_key { person.duties == [] }
+  }
+
   var by_key = Map<Text, Person>()
   for name in names {
     key = unicode.name_key(name)
@@ -217,14 +320,39 @@ fn Party.new(names: [Name], shortest_rest: PartOfDay) -> Party {
 }
 
 fn Party.assign(edit self, who: [Name], duties: [Duty], place: Str) {
-  for name in who {
+  claim @by_key.keys() == (old @by_key).keys()
+  claim if succeeds {
+    every key, person in @by_key { is_assigned(person, (old @by_key)[key], who, duties) }
+  }
+
+  for at, name in who {
+    invariant @by_key.keys() == (old @by_key).keys()
+    invariant every key, each in @by_key {
+      is_assigned(each, (old @by_key)[key], who[..at], duties)
+    }
+
     edit person = @by_key.get(unicode.name_key(name))
       else fail PlanError { place, reason: "{name} isn't one of the people" }
-    for duty in duties { person.add(duty) }
+    person.add(duties)
   }
 }
 
-fn Person.add(edit self, duty: Duty) {
-  @duties.push(duty)
-  @timeline = @timeline.with_duty(duty.span)
+// The person has gained the duties if `who` names them, and is otherwise as they were.
+spec fn is_assigned(person: Person, before: Person, who: [Name], duties: [Duty]) -> Bool {
+  person.name == before.name
+    and person.timeline.shortest_rest == before.timeline.shortest_rest
+    and every what: Text, minute: Int {
+      is_new = is_among(before.name, who) and covers(duties, what, minute)
+      covers(person.duties, what, minute) == (is_new or covers(before.duties, what, minute))
+    }
+}
+
+fn Person.add(edit self, duties: [Duty]) {
+  claim @name == old @name and @timeline.shortest_rest == old @timeline.shortest_rest
+  claim @duties == old @duties + duties
+
+  for duty in duties {
+    @duties.push(duty)
+    @timeline = @timeline.with_duty(duty.span)
+  }
 }

@@ -66,6 +66,7 @@ test "a mistake is refused, with its place" {
     ("77h", "169h", "rules.weekly_rest: can't be more than 168h"),
     (": 2,", ": 0,", "rules.max_pieces: must be at least 1"),
     (`"work"`, `"works"`, "works: line 4: works isn't allowed here. Did you mean work?"),
+    (`"work"`, `"work": [], "work"`, "work: appears twice"),
   )
   expect refusal(source_with(work).replace(from, to)) == expected
 }
@@ -105,6 +106,42 @@ test "a watch that's never stood is refused" {
   )
   expect refusal(source_with(watch("08:00", "12:00", days)))
     == "watches[0]: has no day within the cruise"
+}
+
+test "every entry of a long plan reaches the people that it names, and nobody else" {
+  names = [`["Ana"]`, `["BEN"]`, `["ben", "Ana"]`]
+  var watches = List<Text>(), jobs = List<Text>(), drills = List<Text>()
+  for n in 0..60 {
+    who = "\"who\": {names[n % 3]}"
+    (start, end) = (DayTime { minute: 600 + 2 * n }, DayTime { minute: 601 + 2 * n })
+    watches.push(entry("watch {n}", who, "{start}", "{end}"))
+    jobs.push(entry("job {n}", who, "1970-01-02T{start}", "1970-01-03T{end}"))
+    drills.push(entry("drill {n}", who, "1970-01-01T{start}", "1970-01-01T{end}"))
+  }
+
+  plan = Plan.read(source_with("""
+    "drills": [{drills.join(",")}], "work": [{jobs.join(",")}], "watches": [{watches.join(",")}]
+    """))
+  for at, person in plan.people {
+    theirs = List.filled_by(60, n => n).filter(n => n % 3 != 1 - at)
+    var expected = List<Duty>()
+    for n in theirs {
+      expected += [0, 1, 2].map(day => nth_duty("watch", n, day, day))
+    }
+
+    for n in theirs { expected.push(nth_duty("job", n, 1, 2)) }
+    for n in theirs { expected.push(nth_duty("drill", n, 0, 0)) }
+    expect person.duties == expected
+  }
+}
+
+fn entry(what: Str, who: Str, start: Str, end: Str) -> Text {
+  "\{\"what\": \"{what}\", {who}, \"start\": \"{start}\", \"end\": \"{end}\"}"
+}
+
+fn nth_duty(kind: Str, n: Int, first_day: Int, last_day: Int) -> Duty {
+  span = Span { start: first_day * 1440 + 600 + 2 * n, end: last_day * 1440 + 601 + 2 * n }
+  Duty { what: "{kind} {n}", span }
 }
 
 test "a damaged plan is read or refused, without a panic" (position: u16, new_byte: u8?) {
