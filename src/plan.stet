@@ -66,6 +66,7 @@ type Name = Text where not unicode.trim(it).is_empty(), "can't be blank"
 
 // A misspelled field or name is refused, since ignoring it would hide someone's work.
 pub fn Plan.read(source: [u8]) -> Plan fails PlanError {
+  claim succeeds == (json.decode_strict<PlanFile>(source) returns file and is_valid(file))
   claim if succeeds {
     json.decode_strict<PlanFile>(source) returns file and follows(result, file)
   }
@@ -75,6 +76,36 @@ pub fn Plan.read(source: [u8]) -> Plan fails PlanError {
   }
 
   plan_of(file)
+}
+
+// Names are distinct and known, each watch is stood, and work and drills lie within the cruise.
+spec fn is_valid(file: PlanFile) -> Bool {
+  file.cruise.start.minute < file.cruise.end.minute
+    and are_distinct(file.people)
+    and (every watch in file.watches { file.allows_watch(watch) })
+    and (every work in file.work { file.allows(work.who, work.start, work.end) })
+    and (every drill in file.drills {
+      file.allows(drill.who else file.people, drill.start, drill.end)
+    })
+}
+
+spec fn PlanFile.allows_watch(self, watch: WatchEntry) -> Bool {
+  are_among(watch.who, @people) and any minute: Int {
+    @cruise.start.minute <= minute < @cruise.end.minute and watch.is_stood_at(minute)
+  }
+}
+
+spec fn PlanFile.allows(self, who: [Name], start: Time, end: Time) -> Bool {
+  are_among(who, @people)
+    and @cruise.start.minute <= start.minute < end.minute <= @cruise.end.minute
+}
+
+spec fn are_distinct(names: [Name]) -> Bool {
+  every at, name in names { not is_among(name, names[..at]) }
+}
+
+spec fn are_among(who: [Name], names: [Name]) -> Bool {
+  every name in who { is_among(name, names) }
 }
 
 // The plan has the file's cruise, rules and people, and each person has just the file's duties.
@@ -132,11 +163,13 @@ spec fn is_among(name: Str, names: [Name]) -> Bool {
 }
 
 fn plan_of(file: PlanFile) -> Plan {
+  claim succeeds == is_valid(file)
   claim if succeeds { follows(result, file) }
 
   cruise = span_of(file.cruise.start, file.cruise.end, "cruise")
   var party = Party(file.people, file.rules.shortest_rest)
   for at, watch in file.watches {
+    invariant every done in file.watches[..at] { file.allows_watch(done) }
     invariant party.lists(file.people, file.rules.shortest_rest.minutes)
     invariant every _, person in party.by_key {
       every what: Text, minute: Int {
@@ -150,6 +183,7 @@ fn plan_of(file: PlanFile) -> Plan {
   }
 
   for at, work in file.work {
+    invariant every done in file.work[..at] { file.allows(done.who, done.start, done.end) }
     invariant party.lists(file.people, file.rules.shortest_rest.minutes)
     invariant every _, person in party.by_key {
       every what: Text, minute: Int {
@@ -165,6 +199,10 @@ fn plan_of(file: PlanFile) -> Plan {
   }
 
   for at, drill in file.drills {
+    invariant every done in file.drills[..at] {
+      file.allows(done.who else file.people, done.start, done.end)
+    }
+
     invariant party.lists(file.people, file.rules.shortest_rest.minutes)
     invariant every _, person in party.by_key {
       every what: Text, minute: Int {
@@ -185,6 +223,11 @@ fn plan_of(file: PlanFile) -> Plan {
 
 // Returns the span of a new job, which has to fit in the cruise.
 pub fn Plan.job(self, start: Time, length: Length) -> Span fails PlanError {
+  claim succeeds == (@cruise.start <= start.minute < start.minute + length.minutes <= @cruise.end)
+  claim if succeeds {
+    result.start == start.minute and result.length() == length.minutes
+  }
+
   if length.minutes == 0 {
     fail PlanError { place: "the job", reason: "must end after it starts" }
   }
@@ -301,6 +344,7 @@ spec fn Party.lists(self, names: [Name], shortest_rest: Int) -> Bool {
 }
 
 fn Party.new(names: [Name], shortest_rest: PartOfDay) -> Party {
+  claim succeeds == are_distinct(names)
   claim if succeeds { result.lists(names, shortest_rest.minutes) }
   claim if succeeds {
     every _, person in result.by_key { person.duties == [] }
@@ -320,6 +364,7 @@ fn Party.new(names: [Name], shortest_rest: PartOfDay) -> Party {
 }
 
 fn Party.assign(edit self, who: [Name], duties: [Duty], place: Str) {
+  claim succeeds == every name in who { (old @by_key).has(unicode.name_key(name)) }
   claim @by_key.keys() == (old @by_key).keys()
   claim if succeeds {
     every key, person in @by_key { is_assigned(person, (old @by_key)[key], who, duties) }
