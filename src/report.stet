@@ -1,7 +1,7 @@
 // Puts the library's answers into words.
 import printf
 import unicode
-import ./audit { Finding, audit, keeps_rules }
+import ./audit { Finding, audit, keeps_rules, worst_window }
 import ./clock { Length, Time }
 import ./offer { Obstacle, can_take, earliest_slot, obstacle }
 import ./plan { Person, Plan }
@@ -16,22 +16,51 @@ pub fn check(plan: Plan) -> Report {
   claim result.is_good
     == every person in plan.people { keeps_rules(person.timeline, plan.rules, plan.cruise) }
 
-  var rows: List<List<Text>> = [["Name", "Rule", "Worst window from", "Rest", "Needed", "Short by"]]
+  // Everyone gets their worst window under each rule, and just those who are short are named.
+  claim any check_text(printed, named) returned text {
+    result.text == text
+      and printed == plan.people.flat_map(person => worst_rows(person, plan))
+      and named == plan.people.filter(person => is_short(person, plan)).map(person => person.name)
+  }
+
+  var rows = List<List<Text>>()
   var tired = List<Text>()
-  for person in plan.people {
+  for at, person in plan.people {
+    invariant rows == plan.people[..at].flat_map(done => worst_rows(done, plan))
+    invariant tired == plan.people[..at].filter(done => is_short(done, plan)).map(done => done.name)
+
     findings = audit(person.timeline, plan.rules, plan.cruise)
-    for finding in findings { rows.push(finding_row(person.name, finding, plan.rules)) }
+    own_rows = findings.map(finding => finding_row(person.name, finding, plan.rules))
+    prove own_rows == worst_rows(person, plan)
+    rows.append(own_rows)
     if findings.any(finding => finding.shortfall() > 0) { tired.push(person.name) }
   }
 
-  findings_table = unicode.format_table(rows, [:left, :left, :left, :right, :right, :right])
+  Report { text: check_text(rows, tired), is_good: tired.is_empty() }
+}
+
+spec fn worst_rows(person: Person, plan: Plan) -> [List<Text>] {
+  Rule.all.map(rule => {
+    worst = worst_window(person.timeline, plan.rules, rule, plan.cruise)
+    finding_row(person.name, worst, plan.rules)
+  })
+}
+
+spec fn is_short(person: Person, plan: Plan) -> Bool {
+  not keeps_rules(person.timeline, plan.rules, plan.cruise)
+}
+
+fn check_text(rows: [List<Text>], tired: [Text]) -> Text {
+  header: List<Text> = ["Name", "Rule", "Worst window from", "Rest", "Needed", "Short by"]
+  findings_table =
+    unicode.format_table([header] + rows, [:left, :left, :left, :right, :right, :right])
   verdict = if tired.is_empty() {
     "Nobody is short of rest."
   } else {
     "Short of rest: {listed(tired)}"
   }
 
-  Report { text: "{findings_table}\n{verdict}\n", is_good: tired.is_empty() }
+  "{findings_table}\n{verdict}\n"
 }
 
 fn finding_row(name: Str, finding: Finding, rules: Rules) -> List<Text> {
