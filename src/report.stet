@@ -3,7 +3,7 @@ import printf
 import unicode
 import ./audit { Finding, audit, keeps_rules, worst_window }
 import ./clock { Length, Time }
-import ./offer { Obstacle, can_take, earliest_slot, obstacle }
+import ./offer { Obstacle, can_take, earliest_slot, is_postponement, is_reason, obstacle }
 import ./plan { Person, Plan }
 import ./rules { Rule, Rules }
 import ./span { Span }
@@ -79,31 +79,76 @@ fn finding_row(name: Str, finding: Finding, rules: Rules) -> List<Text> {
 pub fn offers(plan: Plan, job: Span) -> Report {
   claim result.is_good == any person in plan.people { can_take(person.timeline, plan.rules, job) }
 
-  var rows: List<List<Text>> = [["Name", "Can start", "Why not as asked"]]
+  // Everyone gets a row with their own answer, and just those who can take the job are named.
+  claim any offers_text(printed, named) returned text {
+    result.text == text
+      and printed
+        == plan.people.map(person => offer_row(person, answer_for(person, plan, job), plan.rules))
+      and named == plan.people
+        .filter(person => can_take(person.timeline, plan.rules, job))
+        .map(person => person.name)
+  }
+
+  var rows = List<List<Text>>()
   var able = List<Text>()
   for person in plan.people {
-    if obstacle(person.timeline, plan.rules, job) is some(found) {
-      slot = earliest_slot(person.timeline, plan.rules, job, plan.cruise.end)
-      when: Text = if slot is some(later) {
-        "{Time { minute: later.start }}"
-      } else {
-        "not this cruise"
-      }
+    answer = answer_for(person, plan, job)
+    rows.push(offer_row(person, answer, plan.rules))
+    if answer is :as_asked { able.push(person.name) }
+  }
 
-      rows.push([person.name, when, explain(found, person, plan.rules)])
-    } else {
-      rows.push([person.name, "as asked"])
-      able.push(person.name)
+  Report { text: offers_text(rows, able), is_good: not able.is_empty() }
+}
+
+type Answer = as_asked | refused(reason: Obstacle, later: Span?)
+
+fn answer_for(person: Person, plan: Plan, job: Span) -> Answer {
+  claim (result is :as_asked) == can_take(person.timeline, plan.rules, job)
+  claim if result is :refused(reason, _) { is_reason(reason, person.timeline, plan.rules, job) }
+
+  // A later time is one that they could take, and the job would still end within the cruise.
+  claim if result is :refused(_, some(slot)) {
+    slot.start > job.start and could_do_instead(person, plan, job, slot)
+  }
+
+  // It's the first such time, and it's only missing if there's none.
+  claim if result is :refused(_, later) {
+    every other: Span {
+      if could_do_instead(person, plan, job, other) {
+        later is some(slot) and slot.start <= other.start
+      }
     }
   }
 
+  reason = obstacle(person.timeline, plan.rules, job) else return :as_asked
+  :refused(reason, earliest_slot(person.timeline, plan.rules, job, plan.cruise.end))
+}
+
+spec fn could_do_instead(person: Person, plan: Plan, job: Span, slot: Span) -> Bool {
+  is_postponement(slot, job, plan.cruise.end) and can_take(person.timeline, plan.rules, slot)
+}
+
+fn offer_row(person: Person, answer: Answer, rules: Rules) -> List<Text> {
+  match answer {
+    :as_asked => [person.name, "as asked"]
+    :refused(reason, none) => [person.name, "not this cruise", explain(reason, person, rules)]
+    :refused(reason, some(later)) => [
+      person.name,
+      "{Time { minute: later.start }}",
+      explain(reason, person, rules),
+    ]
+  }
+}
+
+fn offers_text(rows: [List<Text>], able: [Text]) -> Text {
+  header: List<Text> = ["Name", "Can start", "Why not as asked"]
   verdict = if able.is_empty() {
     "Nobody can take it as asked."
   } else {
     "Can take it: {listed(able)}"
   }
 
-  Report { text: "{unicode.format_table(rows, [])}\n{verdict}\n", is_good: not able.is_empty() }
+  "{unicode.format_table([header] + rows, [])}\n{verdict}\n"
 }
 
 fn explain(found: Obstacle, person: Person, rules: Rules) -> Text {

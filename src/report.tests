@@ -43,3 +43,27 @@ test "check counts and names the ship's own number of pieces" {
   work = [("Eli", "00:00", "04:00"), ("Eli", "08:00", "12:00"), ("Eli", "16:00", "22:00")]
   expect rows_of(check(plan_with(work, max_pieces)))[4] == expected
 }
+
+fn offer_rows(plan: Plan, start: Str, minutes: Size) -> List<Text> {
+  time = Time.read("2027-03-01T{start}") else panic("the test gives a time of day")
+  rows_of(offers(plan, plan.job(time, Length { minutes })))
+}
+
+test "a later time may end as the cruise does, but not a minute after" {
+  plan = plan_with([("Ana", "20:00", "23:00"), ("Ben", "20:00", "23:01")])
+  expect offer_rows(plan, "20:00", 60) == [
+    "Name | Can start | Why not as asked",
+    "Eli | as asked",
+    "Ana | 2027-03-01T23:00 | extra work from 2027-03-01T20:00 to 2027-03-01T23:00",
+    "Dagny | as asked",
+    "Ben | not this cruise | extra work from 2027-03-01T20:00 to 2027-03-01T23:01",
+    "Chidi | as asked",
+    "",
+    "Can take it: Eli, Dagny, Chidi",
+  ]
+}
+
+test "a later time can be the very next minute" {
+  plan = plan_with([("Eli", "08:00", "10:01")])
+  expect offer_rows(plan, "10:00", 60)[1].starts_with("Eli | 2027-03-01T10:01 | ")
+}
