@@ -25,6 +25,30 @@ test "a time is written as it's read" {
   expect "{try Time.read(text)}" == text
 }
 
+test "every minute of the day is read and written" {
+  for hour in 0..24 {
+    for minute in 0..60 {
+      clock = "{hour.zero_pad(2)}:{minute.zero_pad(2)}"
+      time = Time { minute: 1440 + 60 * hour + minute }
+      expect Time.read("1970-01-02T{clock}") == time and "{time}" == "1970-01-02T{clock}"
+    }
+  }
+}
+
+test "each day begins 24 hours after the last, across months and leap years" {
+  var minute = 0
+  for year in 1970..=2101 {
+    february = if year % 4 == 0 and year != 2100 { 29 } else { 28 }
+    for month, days in [31, february, 31, 30, 31, 30, 31, 31, 30, 31, 30, 31] {
+      for day in 1..=days {
+        text = "{year}-{(month + 1).zero_pad(2)}-{day.zero_pad(2)}T00:00"
+        expect Time.read(text) == Time { minute } and "{Time { minute }}" == text
+        minute += 1440
+      }
+    }
+  }
+}
+
 test "a length is in hours and minutes" {
   expect Length.read("1h30m") == Length { minutes: 90 }
   expect Length.read("1.5h") == Length { minutes: 90 }

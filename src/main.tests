@@ -110,6 +110,26 @@ test "offer exits with 1 if nobody can take the job" with scenarios {
   })
 }
 
+test "a refusal calls a duty by its name in the plan" with scenarios {
+  with_plan(example, () => {
+    expect run_command("offer plan 2027-03-02T23:00 1h").stdout
+      .contains("  mooring from 2027-03-02T15:00 to 2027-03-03T06:20\n")
+
+    // Ben is on watch during the drill, and a watch is named first.
+    refusals = run_command("offer plan 2027-03-04T15:45 5m").stdout
+    expect refusals.count("  fire drill from 2027-03-04T15:30 to 2027-03-04T16:00\n") == 3
+    expect refusals.count("  watch from 2027-03-04T08:00 to 2027-03-04T16:00\n") == 1
+  })
+}
+
+test "a mistake in the command exits with 2" with scenarios {
+  with_plan(example, () => {
+    expect run_command("offer plan 09:00 3h")
+      == refused("START must be a time such as 2027-03-01T14:30 (see --help)")
+    expect run_command("") == refused("a command is needed (see --help)")
+  })
+}
+
 test "a job has to fit in the cruise" with scenarios {
   with_plan(example, () => {
     expect run_command("offer plan 2027-03-10T23:00 1h").exit_code == 0

@@ -35,3 +35,10 @@ expect_lines 60 'not this cruise'
 expect_lines 1 '^Can take it: Spare$'
 
 expect_exit 2 check missing.json
+
+# A report that was lost mustn't pass for good news or bad. Not every system has /dev/full.
+if [ -c /dev/full ]; then
+  code=0
+  "$PROGRAM" check plan.json > /dev/full 2> err || code=$?
+  [ "$code" = 3 ] || { echo "lost output: exited with $code, not 3: $(cat err)"; exit 1; }
+fi
