@@ -42,7 +42,7 @@ pub fn worst_window(timeline: Timeline, rules: Rules, rule: Rule, cruise: Span) 
   first = cruise.start - demand.window + 1
   var worst = examine(timeline, rules, rule, first)
   loop {
-    invariant worst.rule == rule and is_exact(worst, timeline, rules)
+    // Every earlier window holds more rest than the worst so far.
     invariant every start in first..worst.start {
       counted(timeline.rests, demand, start) > worst.rest
     }

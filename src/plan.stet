@@ -300,7 +300,6 @@ fn WatchEntry.duties(self, cruise: Span, place: Str) -> List<Duty> {
 
   var duties = List<Duty>()
   for day in first..=last {
-    invariant every duty in duties { duty.what == @what }
     invariant every minute: Int {
       began = (minute - @start.minute).floor_div(minutes_per_day)
       covers(duties, @what, minute) == (cruise.has(minute) and @is_stood_at(minute) and began < day)

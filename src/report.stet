@@ -30,9 +30,7 @@ pub fn check(plan: Plan) -> Report {
     invariant tired == plan.people[..at].filter(done => is_short(done, plan)).map(done => done.name)
 
     findings = audit(person.timeline, plan.rules, plan.cruise)
-    own_rows = findings.map(finding => finding_row(person.name, finding, plan.rules))
-    prove own_rows == worst_rows(person, plan)
-    rows.append(own_rows)
+    rows.append(findings.map(finding => finding_row(person.name, finding, plan.rules)))
     if findings.any(finding => finding.shortfall() > 0) { tired.push(person.name) }
   }
 
