@@ -84,20 +84,51 @@ cruise's length, and for a year it can be half a second for each person who's ne
 
 ## What's proved
 
+For any plan, once its JSON has been turned into names, times and lengths:
+
+- Every watch, piece of extra work and drill reaches the people that it's for, and nobody else. A
+  watch covers exactly its hours, on each of its days, within the cruise.
+- The cruise, the rules and the people are the ones in the plan, and each rule uses the ship's own
+  numbers over 24 hours or 168.
+- It's accepted exactly when the cruise ends after it starts, nobody is listed twice in `people`,
+  every name is known, each watch is stood during the cruise, and all work and drills have some
+  length and lie within it. A job is accepted exactly when it does too.
+
 For any duties, in any order:
 
 - No duty and no nap counts as rest, all other time does, and no minute counts twice.
 - The window reported under each rule is the person's worst, among all that overlap the cruise,
-  whatever minute they start at. Its rest is exact to the minute.
-- `check` finds nobody short exactly when every such window keeps every rule.
+  whatever minute they start at. Its rest and its shortfall are exact to the minute.
 - A job that's offered overlaps none of the person's duties, and causes or deepens no shortfall in
   any window, before it or after it.
 - Nobody who can take a job is refused. The later time is the first minute at which they can, and
   if there's none, no minute before the deadline would do.
+- A refusal gives one of the person's duties that clashes, if there is one. Otherwise it gives the
+  largest shortfall in any window that the job overlaps or takes rest from, with its rule and the
+  earliest such window under that rule.
+
+For the reports, up to the point where rows and names are put into words:
+
+- `check` has a row for each person's worst window under each rule, and names exactly the people
+  who have a window that breaks a rule.
+- `offer` has a row for each person's answer, and names exactly the people who can take the job. The
+  deadline for a later time is the end of the cruise.
+
+The proofs are about calls that return. They don't rule out a panic, or say how long a call takes.
 
 ## What's only tested
 
-- Reading the plan, and turning daily watches into duties.
-- Which window and how many pieces each of the four rules uses, and the reason that's given for a
-  refusal. Both are compared with a slow model that looks at one minute at a time.
-- The printed tables and the exit codes.
+- Reading the JSON, with its times and lengths, its defaults and its limits on single fields, and
+  the wording of a mistake. The proofs take it as given which spellings are the same name.
+- Which reason a refusal gives when several duties clash, or two rules are equally short. The whole
+  reason is compared with a slow model that looks at one minute at a time, as worst windows are.
+- Putting rows and names into words: the cells, what a clashing duty is called, the layout of the
+  tables and their last lines.
+- The command itself: its arguments, its printing and its exit codes.
+- That a damaged plan causes no panic.
+
+## What's checked at run time
+
+An overflow, a bad index or a value outside its type's range stops the program with a panic, and
+never gives a wrong answer. A caller of the library can cause one with a `Span` that doesn't end
+after it starts, or with times near the limits of `Minute`, two million years away.
