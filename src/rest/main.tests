@@ -1,7 +1,7 @@
 // These tests run the real main on a simulated machine.
 import server/scenarios { CommandResult, run_command, write_file }
 
-const example: Str = embed "../example/cruise.json"
+const example: Str = embed "../../example/cruise.json"
 
 fn with_plan(source: Str, scene: fn()) {
   scenarios.run(main, autostart: false, () => {

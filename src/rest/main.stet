@@ -1,10 +1,10 @@
-// The command that drives the library.
+// The command that drives the library. It imports it by name, so it sees only what a user would.
 import cli
 import io
 import system
-import ./clock { Length, Time }
-import ./plan { Plan, PlanError }
-import ./report { Report }
+import rest/clock { Length, Time }
+import rest/plan { Plan, PlanError }
+import rest/report { Report }
 
 // Tests a science party's rest over every sliding day and week.
 type Command =

@@ -1,9 +1,7 @@
-// The example in README.md.
-import ./audit
-import ./offer
-import ./rules { Rules }
-import ./span { Span }
-import ./timeline { Timeline }
+// The example in README.md. It imports the library by name, so it sees only what a user would.
+import rest { Rules, Span, Timeline }
+import rest/audit
+import rest/offer
 
 test "sixteen hours of work is two too many" {
   ship = Rules { daily_rest: 600, weekly_rest: 4620, longest_rest: 240, max_pieces: 2 }
