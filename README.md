@@ -1,7 +1,9 @@
 # Rest Between Ocean Stations
 
 A library, and a small command, that test a science party's rest over every sliding day and week,
-and show who can take an unplanned sampling job. `stet build -o tmp/rest` builds the command.
+and show who can take an unplanned sampling job. To build the command:
+
+    stet build src/rest/main.stet -o tmp/rest
 
 ## Checking a cruise
 
@@ -58,15 +60,14 @@ The last three are optional, and each entry can have a `what` that names it in r
 
 ## The library
 
-The modules in src/, apart from main, do no input or output. Start from `plan.Plan.read`, or build a
-timeline yourself, in minutes. `offer.obstacle` says why someone can't take a job.
+Add this folder to your own project with `stet add DIR ship/rest`. The library does no input or
+output. Start from `Plan.read`, or build a timeline yourself, in minutes. `offer.obstacle` says why
+someone can't take a job, and `report` puts the answers into words.
 
 ```stet
-import ./audit
-import ./offer
-import ./rules { Rules }
-import ./span { Span }
-import ./timeline { Timeline }
+import ship/rest { Rules, Span, Timeline }
+import ship/rest/audit
+import ship/rest/offer
 
 test "sixteen hours of work is two too many" {
   ship = Rules { daily_rest: 600, weekly_rest: 4620, longest_rest: 240, max_pieces: 2 }

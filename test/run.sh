@@ -2,6 +2,10 @@
 # Runs the built program on a large cruise: 60 people for 90 days, on twelve-hour watches.
 set -eu
 
+scratch=$(mktemp -d)
+trap 'rm -rf "$scratch"' EXIT
+cd "$scratch"
+
 people=$(seq -s, -f '"P%g"' 1 60)
 cat > plan.json <<END
 {"cruise": {"start": "2027-01-01T00:00", "end": "2027-04-01T00:00"},

@@ -1,4 +1,7 @@
 // The ship's rules, and what each asks of a window. Every length is in minutes.
+
+pub module
+
 import ./span { minutes_per_day, minutes_per_week }
 
 pub type DayMinutes = Int where 0 <= it <= minutes_per_day

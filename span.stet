@@ -1,5 +1,7 @@
 // Minutes on the ship's clock, and stretches of them.
 
+pub module
+
 pub const minutes_per_hour = 60
 pub const minutes_per_day = 24 * minutes_per_hour
 pub const minutes_per_week = 7 * minutes_per_day
@@ -13,7 +15,7 @@ pub type Minute = Int where -horizon <= it <= horizon
 // The minutes from `start` up to, but not including, `end`.
 pub data Span { start: Minute, end: Minute } where start < end
 
-pub const all_time = Span { start: -horizon, end: horizon }
+pub const all_time: Span = Span { start: -horizon, end: horizon }
 
 // The code and its claims both use the methods below, so each is claimed in terms of minutes.
 pub spec fn Span.has(self, minute: Int) -> Bool { @start <= minute < @end }

@@ -1,4 +1,7 @@
 // Finds a person's worst window under each rule.
+
+pub module
+
 import ./rules { Rule, Rules }
 import ./span { Minute, Span }
 import ./timeline { Timeline }

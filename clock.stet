@@ -1,4 +1,7 @@
 // Reads and writes times and lengths. The ship keeps one clock, with no time zone.
+
+pub module
+
 import time
 import ./span { Minute, minutes_per_day, minutes_per_hour }
 

@@ -1,4 +1,7 @@
 // One person's duties, and the rest that's left between them.
+
+pub module
+
 import ./span { Minute, Span, all_time, minutes_per_day }
 
 // The least free time that counts as rest, in minutes.

@@ -1,4 +1,7 @@
 // Reads the chief scientist's plan, and gives each person a timeline.
+
+pub module
+
 import json { Json }
 import time
 import unicode

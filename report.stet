@@ -1,4 +1,7 @@
 // Puts the library's answers into words.
+
+pub module
+
 import printf
 import unicode
 import ./audit { Finding, audit, keeps_rules, worst_window }

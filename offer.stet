@@ -1,4 +1,7 @@
 // Decides whether a person can take an unplanned job, and when they could.
+
+pub module
+
 import ./audit { Finding, examine, is_exact }
 import ./rules { Demand, Rule, Rules }
 import ./span { Minute, Span, all_time }
