@@ -14,6 +14,16 @@
    four hours on and eight off, and would punish someone for an extra nap.
 3. **Can someone take a job during their own watch?** Here they can't, since they're busy.
 4. **Does a drill count as work?** Here it does, and it breaks a rest like any other duty.
+5. **Is time outside the cruise really free?** Here it is, even the part of a watch that runs past
+   the end. So work from 12:00 to 20:00 and then a watch until 08:00 passes if the cruise ends at
+   midnight, and is 6h short if it ends a day later. A voyage that's planned as separate legs can
+   hide a shortfall in this way. A watch could run to its own end instead.
+6. **Can a window start between two minutes?** Here it can't, which can hide up to 30 seconds under
+   "longest rest" and "pieces". A daily sleep of 11h59m passes a "longest rest" of 6h, though a day
+   that starts exactly halfway through it holds two parts of 5h59m30s. That could count as 1m short.
+7. **How long can a cruise be?** Here there's no limit, but an offer can take half a minute for a
+   year's cruise, and half an hour if a mistyped end makes it ten years (both for 60 people). The
+   search for a later time could stop after a set number of days, or a very long cruise be refused.
 
 ## Rules that must always hold
 1. A shortfall is found whatever minute its window starts at, even if each calendar day looks fine.
@@ -39,4 +49,5 @@
   `last_day`, a watch that starts at 24:00 begins on the day that ends then.
 - Extra work, a drill or a job outside the cruise is refused, since its date is probably mistyped.
   So is a watch with no day in the cruise, or one that starts and ends at the same time.
-- An unknown field or name is refused. Names match whatever their case.
+- An unknown field or name is refused. Names match whatever their case, or any spaces at their
+  ends. Spaces inside a name have to be the same, so one with a no-break space is another person.

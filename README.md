@@ -82,6 +82,7 @@ test "sixteen hours of work is two too many" {
 
 Sixty people on a 60-day cruise take about a second. An offer's time grows with the square of the
 cruise's length, and for a year it can be half a second for each person who's never free.
+`earliest_slot` may try every minute up to its deadline, so give it a real one.
 
 ## What's proved
 
@@ -99,7 +100,7 @@ For any duties, in any order:
 
 - No duty and no nap counts as rest, all other time does, and no minute counts twice.
 - The window reported under each rule is the person's worst, among all that overlap the cruise,
-  whatever minute they start at. Its rest and its shortfall are exact to the minute.
+  whatever whole minute they start at. Its rest and its shortfall are exact to the minute.
 - A job that's offered overlaps none of the person's duties, and causes or deepens no shortfall in
   any window, before it or after it.
 - Nobody who can take a job is refused. The later time is the first minute at which they can, and
@@ -123,9 +124,12 @@ The proofs are about calls that return. They don't rule out a panic, or say how 
   the wording of a mistake. The proofs take it as given which spellings are the same name.
 - Which reason a refusal gives when several duties clash, or two rules are equally short. The whole
   reason is compared with a slow model that looks at one minute at a time, as worst windows are.
+- That each turn of a watch, piece of work or drill stays one duty, so that a refusal shows its
+  real start and end. The proofs only say which minutes are covered.
 - Putting rows and names into words: the cells, what a clashing duty is called, the layout of the
   tables and their last lines.
 - The command itself: its arguments, its printing and its exit codes.
+- That another project can add the library and call it.
 - That a damaged plan causes no panic.
 
 ## What's checked at run time
